@@ -1,0 +1,102 @@
+// What a puppy can do, and what there is for it to notice.
+
+// The first four are the tricks that the park calls for. The rest come naturally.
+pub table Action | verb: Str  | doing: Str   | did: Str {
+  sit            | "sit"      | "sitting"    | "sat"
+  down           | "lie down" | "lying down" | "lay down"
+  come           | "come"     | "coming"     | "came"
+  heel           | "heel"     | "heeling"    | "heeled"
+  sniff          | "sniff"    | "sniffing"   | "sniffed"
+  bark           | "bark"     | "barking"    | "barked"
+  jump           | "jump up"  | "jumping up" | "jumped up"
+  chase          | "chase"    | "chasing"    | "chased"
+  snatch         | "snatch"   | "snatching"  | "snatched"
+}
+
+pub fn Action.is_trick(self) -> Bool { self is :sit | :down | :come | :heel }
+
+pub table Place | label: Str    | within: Str {
+  kitchen       | "the kitchen" | "in the kitchen"
+  lounge        | "the lounge"  | "in the lounge"
+  garden        | "the garden"  | "in the garden"
+  street        | "the street"  | "on the street"
+  field         | "the field"   | "in the field"
+  cafe          | "the cafe"    | "at the cafe"
+  park          | "the park"    | "in the park"
+}
+
+// A distraction, and what it makes an untrained puppy want to do.
+pub table Sight | label: Str     | instinct: Action | pull: Size {
+  food          | "dropped food" | :snatch          | 900
+  child         | "a child"      | :jump            | 700
+  squirrel      | "a squirrel"   | :chase           | 1000
+  jogger        | "a jogger"     | :chase           | 700
+  dog           | "another dog"  | :bark            | 800
+  bike          | "a bicycle"    | :bark            | 700
+}
+
+// Something about the player that was never meant as a signal.
+pub table Detail | label: Str {
+  pouch          | "your treat pouch"
+  hat            | "your yellow hat"
+  boots          | "your squeaky boots"
+  keys           | "your jingling keys"
+  coffee         | "your mug of coffee"
+}
+
+// One thing that a puppy can notice. It hears a word twice over: as the word itself, and as a
+// sound that belongs to the place. Only the first goes with it to somewhere new.
+pub type Cue =
+  | you
+  | place(Place)
+  | sight(Sight)
+  | detail(Detail)
+  | lure(Action)
+  | word(Text)
+  | word_in(Text, Place)
+
+pub fn Cue.is_word(self) -> Bool { self is :word(_) | :word_in(_, _) }
+
+pub fn Cue.label(self) -> Text {
+  match self {
+    :you => "having you around"
+    :place(place) => "being {place.within}"
+    :sight(sight) => sight.label
+    :detail(detail) => detail.label
+    :lure(trick) => "your lure for {trick.name}"
+    :word(word) => "\"{word}\" anywhere"
+    :word_in(word, place) => "\"{word}\" {place.within}"
+  }
+}
+
+// The circumstances of one moment.
+pub data Scene {
+  place: Place,
+  sight: Sight? = none,
+  details: List<Detail> = [],
+  word: Text? = none,
+  lure: Action? = none,
+}
+
+pub fn Scene.cues(self) -> Set<Cue> {
+  var cues = Set<Cue>()
+  cues.add(:you)
+  cues.add(:place(@place))
+  if @sight is some(sight) { cues.add(:sight(sight)) }
+  for detail in @details { cues.add(:detail(detail)) }
+  if @lure is some(trick) { cues.add(:lure(trick)) }
+  if @word is some(word) {
+    cues.add(:word(word))
+    cues.add(:word_in(word, @place))
+  }
+
+  cues
+}
+
+expect Scene { place: :garden, sight: :squirrel, word: "zib" }.cues().map(cue => cue.label()) == [
+  "having you around",
+  "being in the garden",
+  "a squirrel",
+  "\"zib\" anywhere",
+  "\"zib\" in the garden",
+]
