@@ -27,3 +27,67 @@ test "the draws are shared out in the order of the actions" {
   expect Mind().choose(noticed, 11_999_999) == :sniff
   expect Mind().choose(noticed, 15_999_999) == :snatch
 }
+
+fn Mind.did(edit self, action: Action, scene: Scene) {
+  @remember(Memory { noticed: scene.cues(), action })
+}
+
+fn Mind.percent(self, action: Action, scene: Scene) -> Int {
+  100 * @tickets(scene.cues(), action) / @raffle(scene.cues()).sum()
+}
+
+test "a treat reaches back three actions, and the latest gets the most" {
+  var mind = Mind()
+  for action in [Action.chase, :bark, :jump, :sit] { mind.did(action, Scene { place: :kitchen }) }
+  mind.reward()
+  expect [Action.chase, :bark, :jump, :sit].map(action => mind.strength(Link { cue: :you, action }))
+    == [0, 10, 20, 50]
+}
+
+test "each action is tied to what was noticed at the time" {
+  var mind = Mind()
+  mind.did(:bark, Scene { place: :garden, details: [:hat] })
+  mind.did(:sit, Scene { place: :garden, word: "zib" })
+  mind.reward()
+  expect mind.strength(Link { cue: :detail(:hat), action: :bark }) == 40
+  expect mind.strength(Link { cue: :detail(:hat), action: :sit }) == 0
+  expect mind.strength(Link { cue: :word("zib"), action: :bark }) == 0
+  expect mind.strength(Link { cue: :word("zib"), action: :sit }) == 100
+}
+
+test "paying for something else wears an instinct down" {
+  var mind = Mind()
+  mind.did(:come, Scene { place: :garden, sight: :squirrel })
+  mind.reward()
+  expect mind.strength(Link { cue: :sight(:squirrel), action: :chase }) == 833
+  expect mind.strength(Link { cue: :sight(:jogger), action: :chase }) == 700
+}
+
+test "sitting that pays only in the kitchen stays there" {
+  var mind = Mind()
+  for _ in 0..10 {
+    mind.did(:sit, Scene { place: :kitchen, word: "zib" })
+    mind.reward()
+  }
+
+  expect mind.percent(:sit, Scene { place: :kitchen, word: "zib" }) >= 95
+  expect mind.percent(:sit, Scene { place: :park, word: "zib" }) < 65
+}
+
+test "a treat never makes the rewarded action less likely" (
+  history: List<(Action, Scene, Bool)>,
+  action: Action,
+  scene: Scene,
+) {
+  var mind = Mind()
+  for (earlier, setting, was_paid) in history {
+    mind.did(earlier, setting)
+    if was_paid { mind.reward() }
+  }
+
+  mind.forget_recent()
+  before = mind.percent(action, scene)
+  mind.did(action, scene)
+  mind.reward()
+  expect mind.percent(action, scene) >= before
+}
