@@ -15,14 +15,27 @@ pub table Action | verb: Str  | doing: Str   | did: Str {
 
 pub fn Action.is_trick(self) -> Bool { self is :sit | :down | :come | :heel }
 
-pub table Place | label: Str    | within: Str {
-  kitchen       | "the kitchen" | "in the kitchen"
-  lounge        | "the lounge"  | "in the lounge"
-  garden        | "the garden"  | "in the garden"
-  street        | "the street"  | "on the street"
-  field         | "the field"   | "in the field"
-  cafe          | "the cafe"    | "at the cafe"
-  park          | "the park"    | "in the park"
+// `bustle` is the percentage of turns that have a distraction.
+pub table Place | label: Str    | within: Str      | bustle: Int {
+  kitchen       | "the kitchen" | "in the kitchen" | 15
+  lounge        | "the lounge"  | "in the lounge"  | 25
+  garden        | "the garden"  | "in the garden"  | 35
+  street        | "the street"  | "on the street"  | 50
+  field         | "the field"   | "in the field"   | 55
+  cafe          | "the cafe"    | "at the cafe"    | 65
+  park          | "the park"    | "in the park"    | 100
+}
+
+pub fn Place.sights(self) -> List<Sight> {
+  match self {
+    :kitchen => [:food]
+    :lounge => [:food, :child]
+    :garden => [:squirrel, :child]
+    :street => [:jogger, :dog, :bike]
+    :field => [:squirrel, :jogger, :dog]
+    :cafe => [:food, :child, :dog, :bike]
+    :park => copy Sight.all
+  }
 }
 
 // A distraction, and what it makes an untrained puppy want to do.

@@ -1,0 +1,115 @@
+// One outing: what turns up, what the puppy notices of it, and what it does.
+import random { Rng }
+import ./mind { Memory, Mind }
+import ./world { Action, Detail, Place, Scene, Sight }
+
+pub const turns_per_outing = 8
+
+// By this week, a puppy hears every word however distracted it is.
+const attentive_week = 12
+
+// One thing that the puppy did. `scene` is what there was to notice, and `noticed` what it did
+// notice.
+pub data Event { scene: Scene, noticed: Scene, action: Action, was_treated: Bool = false }
+
+pub fn Event.missed_word(self) -> Bool { @scene.word is not none and @noticed.word is none }
+
+pub type Outing {
+  pub readonly week: Int,
+  pub readonly place: Place,
+  pub readonly quirk: Detail,   // what the player happens to wear or carry today
+  pub readonly coming: Sight?,  // the distraction in the next turn, which the player sees first
+  pub readonly turns_taken: Size = 0,
+  pub readonly events: List<Event> = [],
+}
+
+pub fn Outing.new(week: Int, place: Place, edit rng: Rng) -> Outing {
+  quirk = rng.choice(Detail.all.filter(detail => detail != :pouch)) else panic("there are details")
+  Outing { week, place, quirk, coming: next_sight(place, edit rng) }
+}
+
+pub fn Outing.is_over(self) -> Bool { @turns_taken >= turns_per_outing }
+
+// What the player does in a turn. With neither a word nor a lure, they just watch.
+pub data Signal { word: Text? = none, lure: Action? = none }
+
+pub fn Outing.take_turn(
+  edit self,
+  signal: Signal,
+  has_pouch: Bool,
+  edit mind: Mind,
+  edit rng: Rng,
+) -> Event {
+  require not @is_over()
+
+  scene = Scene { ..@backdrop(has_pouch), sight: @coming, word: signal.word, lure: signal.lure }
+  event = respond(scene, @week, edit mind, edit rng)
+  @events.push(event)
+  @turns_taken += 1
+  @coming = next_sight(@place, edit rng)
+  event
+}
+
+// Gives a treat. One from a pocket can be slow to find, and then this returns what the puppy did
+// in the meantime, which is what gets most of the credit.
+pub fn Outing.treat(edit self, has_pouch: Bool, edit mind: Mind, edit rng: Rng) -> Treat {
+  require not mind.recent.is_empty(), not @events.is_empty()
+  claim mind.treats_eaten == old mind.treats_eaten + 1
+
+  var meanwhile: Event? = none
+  if not has_pouch and rng.below(4) == 0 {
+    event = respond(@backdrop(has_pouch), @week, edit mind, edit rng)
+    @events.push(event)
+    meanwhile = event
+  }
+
+  treat = Treat {
+    meanwhile,
+    credited: mind.recent.map(memory => memory.action),
+    surprise: mind.surprise(),
+  }
+
+  mind.reward()
+  @events[@events.size - 1].was_treated = true
+  treat
+}
+
+// How a treat went down. The latest action is first in `credited`.
+pub data Treat { meanwhile: Event?, credited: List<Action>, surprise: Int }
+
+fn Outing.backdrop(self, has_pouch: Bool) -> Scene {
+  Scene { place: @place, details: if has_pouch { [:pouch, @quirk] } else { [@quirk] } }
+}
+
+// The one way that a puppy acts: it notices some of the scene, chooses, and remembers both.
+pub fn respond(scene: Scene, week: Int, edit mind: Mind, edit rng: Rng) -> Event {
+  claim identical(mind.links, old mind.links) and mind.treats_eaten == old mind.treats_eaten
+  claim mind.recent.size > 0 and mind.recent[0].action == result.action
+  claim mind.recent[0].noticed == result.noticed.cues()
+
+  noticed = notice(scene, week, edit rng)
+  cues = noticed.cues()
+  action = mind.choose(cues, rng.below(mind.raffle(cues).sum()))
+  mind.remember(Memory { noticed: cues, action })
+  Event { scene, noticed, action }
+}
+
+// A puppy never overlooks the place, a distraction or anything to do with food.
+fn notice(scene: Scene, week: Int, edit rng: Rng) -> Scene {
+  // It notices nothing that wasn't there.
+  claim result.place == scene.place and result.sight == scene.sight and result.lure == scene.lure
+  claim result.word is none or result.word == scene.word
+  claim every detail in result.details { scene.details.has(detail) }
+
+  is_distracted = scene.sight is not none and rng.below(50) < attentive_week - week
+  sees_quirk = rng.below(3) > 0
+  Scene {
+    ..scene,
+    word: if is_distracted { none } else { scene.word },
+    details: scene.details.filter(detail => detail == :pouch or sees_quirk),
+  }
+}
+
+fn next_sight(place: Place, edit rng: Rng) -> Sight? {
+  if rng.below(100) < place.bustle { rng.choice(place.sights()) } else { none }
+}
