@@ -1,0 +1,74 @@
+// Turns a line that the player typed into a command.
+import unicode
+import ./outing { Signal }
+import ./world { Action, Place }
+
+pub type Command = blank | go(Place) | signal(Signal) | treat | pouch | pocket | home | help | quit
+
+// Why a line did nothing, in words for the player.
+pub data Refusal { message: Text }
+
+pub fn refusal(message: Str) -> Refusal { Refusal { message } }
+
+// A word in `known_words` can be said by itself, unless it's also a command. A new word needs
+// "say", so that a typing slip doesn't cost a turn.
+pub fn parse(line: Str, known_words: [Text]) -> Command {
+  words = split(line)
+  match words.map(word => word[..]) {
+    [] => :blank
+    ["go", place] | ["go", "to", place] | ["go", "to", "the", place] => parse_destination(place)
+    ["go", ..] => fail refusal("Go where? For example: go kitchen")
+    ["say", word] => :signal(Signal { word: parse_word(word) })
+    ["say", ..] => fail refusal("Say one word, of your own invention. For example: say zib")
+    ["lure", trick] => :signal(Signal { lure: parse_trick(trick) })
+    ["lure", trick, word] => :signal(Signal { word: parse_word(word), lure: parse_trick(trick) })
+    ["lure", ..] => fail refusal("Name a trick, and a word if you like. For example: lure sit zib")
+    ["wait"] => :signal(Signal {})
+    ["treat"] | ["t"] => :treat
+    ["pouch"] => :pouch
+    ["pocket"] => :pocket
+    ["home"] => :home
+    ["help"] | ["?"] => :help
+    ["quit"] => :quit
+    [word] if known_words.has(unpunctuated(word)) => :signal(Signal { word: unpunctuated(word) })
+    else =>
+      fail refusal("That isn't a command. Type help for the list, or say WORD for a new word.")
+  }
+}
+
+// The line's words, in lower case.
+fn split(line: Str) -> List<Text> {
+  key = unicode.name_key(line)
+  words = unicode.split_where(key, c => c.is_space()).filter(word => not word.is_empty())
+  if not words.all(word => is_printable(word)) {
+    fail refusal("That line has characters that can't be printed.")
+  }
+
+  words.map(word => copy word)
+}
+
+pub fn is_printable(text: Str) -> Bool { not text.chars.any(c => c.is_unsafe_to_print()) }
+
+// To a puppy, Zib! and "zib" are the same sound.
+fn unpunctuated(word: Str) -> Text { word.trim_chars(punctuation) }
+
+const punctuation = ascii_set("\"'!?.,")
+
+fn parse_word(typed: Str) -> Text {
+  word = unpunctuated(typed)
+  if word.is_empty() { fail refusal("A word needs more than punctuation.") }
+  word
+}
+
+fn parse_trick(name: Str) -> Action {
+  if Action.from_name(name) is some(action) and action.is_trick() { return action }
+  fail refusal("You can lure four tricks: sit, down, come and heel.")
+}
+
+fn parse_destination(name: Str) -> Command {
+  if name == "home" { return :home }
+  :go(
+    Place.from_name(name)
+      else fail refusal("There's no such place. Press Enter at home for the list.")
+  )
+}

@@ -1,0 +1,36 @@
+fn command(line: Str) -> Command { parse(line, ["zib", "home"]) }
+
+expect command("  ") == :blank
+expect command("go kitchen") == :go(:kitchen)
+expect command("Go to the\tGARDEN") == :go(:garden)
+expect command("go home") == :home
+expect command("t") == :treat
+expect command("wait") == :signal(Signal {})
+expect command("lure down") == :signal(Signal { lure: :down })
+expect command("lure down plop") == :signal(Signal { word: "plop", lure: :down })
+
+test "a word is the same however it's typed" {
+  expect command(each("say zib", "say \"Zib!\"", "zib", "ZIB!")) == :signal(Signal { word: "zib" })
+  expect command("say ÉCOUTE") == command("say e\u{301}coute")
+}
+
+test "a word that's also a command needs say" {
+  expect command("home") == :home
+  expect command("say home") == :signal(Signal { word: "home" })
+}
+
+test "slips are refused" {
+  line = each(
+    "zbi",
+    "go",
+    "go moon",
+    "say",
+    "say two words",
+    "say !",
+    "lure",
+    "lure bark",
+    "treat 2",
+    "say a\u{1b}b",
+  )
+  expect command(line) fails Refusal { .. }
+}
