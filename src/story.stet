@@ -1,0 +1,118 @@
+// Puts what happens into words. Nothing here changes what happens.
+import ./mind { max_surprise }
+import ./outing { Event, Treat }
+import ./world { Action, Place, Scene, Sight }
+
+table arrival(place: Place) -> Str {
+  :kitchen => "The fridge hums, and small claws skitter on the tiles."
+  :lounge  => "The lounge is all cushions and forbidden corners."
+  :garden  => "The grass is wet, and the hedge is full of rustling."
+  :street  => "The street goes by at ankle height, and all of it is news."
+  :field   => "The field is the biggest thing that has ever happened."
+  :cafe    => "Chair legs, crumbs and strangers. You take the corner table."
+  :park    => "The whole town is in the park."
+}
+
+table smell(place: Place) -> Str {
+  :kitchen => "the gap under the fridge"
+  :lounge  => "the back of the sofa"
+  :garden  => "the compost heap"
+  :street  => "a lamppost"
+  :field   => "a molehill"
+  :cafe    => "a stranger's shoe"
+  :park    => "the foot of a bin"
+}
+
+table loot(place: Place) -> Str {
+  :kitchen => "the tea towel"
+  :lounge  => "a slipper"
+  :garden  => "a gardening glove"
+  :street  => "an old bus ticket"
+  :field   => "something that used to be a ball"
+  :cafe    => "a napkin"
+  :park    => "somebody's frisbee"
+}
+
+table target(sight: Sight) -> Str {
+  :food     => "the dropped food"
+  :child    => "the child"
+  :squirrel => "the squirrel"
+  :jogger   => "the jogger"
+  :dog      => "the other dog"
+  :bike     => "the bicycle"
+}
+
+// Each trick has a few wordings, which all begin with the trick itself so that it's easy to spot.
+table Wording | sit: Str                  | down: Str                       | come: Str                   | heel: Str {
+  first       | "sits, very straight"     | "lies down, chin on paws"       | "comes to you at a gallop"  | "heels, close by your knee"
+  second      | "sits with a small thump" | "lies down with a sigh"         | "comes to you, ears flying" | "heels, matching your step"
+  third       | "sits, tail sweeping"     | "lies down like a dropped coat" | "comes to you, all wag"     | "heels, gazing up at you"
+}
+
+fn deed(action: Action, scene: Scene, wording: Wording) -> Text {
+  match (action, scene.sight) {
+    (:sit, _) => wording.sit
+    (:down, _) => wording.down
+    (:come, _) => wording.come
+    (:heel, _) => wording.heel
+    (:sniff, _) => "sniffs at {smell(scene.place)}"
+    (:bark, some(sight)) => "barks furiously at {target(sight)}"
+    (:bark, none) => "barks at nothing at all"
+    (:jump, some(:child | :jogger)) => "jumps all over a total stranger"
+    (:jump, _) => "jumps up at your knees"
+    (:chase, some(:food) | none) => "chases its own tail"
+    (:chase, some(sight)) => "chases off after {target(sight)}"
+    (:snatch, some(:food)) => "snatches the food, and swallows the evidence"
+    (:snatch, _) => "snatches {loot(scene.place)}"
+  }
+}
+
+pub fn setting_out(place: Place, quirk: Str) -> Text { "{arrival(place)} You have {quirk} today." }
+
+// `count` only varies the wording.
+pub fn event(name: Str, event: Event, count: Size) -> Text {
+  signal = match (event.scene.word, event.scene.lure) {
+    (some(word), some(_)) => "You say \"{word}\", and show the way with a treat."
+    (some(word), none) => "You say \"{word}\"."
+    (none, some(_)) => "You show the way with a treat."
+    (none, none) => "You watch."
+  }
+
+  subject = if event.missed_word() { "{name}, too distracted to hear," } else { copy name }
+  "{signal} {subject} {deed(event.action, event.scene, Wording.all[count % Wording.all.size])}."
+}
+
+pub fn treat(name: Str, treat: Treat) -> Text {
+  delay = if treat.meanwhile is some(late) {
+    "While you dig in your pocket, {name} {deed(late.action, late.scene, :first)}. "
+  } else {
+    ""
+  }
+
+  reaction = if treat.surprise == max_surprise {
+    "can't believe its luck"
+  } else if treat.surprise > 3 {
+    "crunches the treat thoughtfully"
+  } else {
+    "takes the treat like wages"
+  }
+
+  credited = treat.credited.map(action => action.doing).join(", and before that ")
+  "{delay}{name} {reaction}. Fresh in its mind: {credited}."
+}
+
+// Joins items as in "a, b and c".
+pub fn listed(items: [Text]) -> Text {
+  if items.size < 2 { return items.join("") }
+  "{items[..items.size - 1].join(", ")} and {items[items.size - 1]}"
+}
+
+expect listed([]) == "" and listed(["a"]) == "a" and listed(["a", "b", "c"]) == "a, b and c"
+
+test "an event is told with what the player did and what was there" {
+  scene = Scene { place: :garden, sight: :squirrel, word: "zib" }
+  expect event("Pip", Event { scene, noticed: scene, action: :come }, 0)
+    == "You say \"zib\". Pip comes to you at a gallop."
+  expect event("Pip", Event { scene, noticed: Scene { ..scene, word: none }, action: :chase }, 0)
+    == "You say \"zib\". Pip, too distracted to hear, chases off after the squirrel."
+}
