@@ -3,7 +3,17 @@ import unicode
 import ./outing { Signal }
 import ./world { Action, Place }
 
-pub type Command = blank | go(Place) | signal(Signal) | treat | pouch | pocket | home | help | quit
+pub type Command =
+  | name(Text?)
+  | blank
+  | go(Place)
+  | signal(Signal)
+  | treat
+  | pouch
+  | pocket
+  | home
+  | help
+  | quit
 
 // Why a line did nothing, in words for the player.
 pub data Refusal { message: Text }
@@ -36,18 +46,25 @@ pub fn parse(line: Str, known_words: [Text]) -> Command {
   }
 }
 
+// Reads the answer to the question of the puppy's name.
+pub fn parse_name(line: Str) -> Command {
+  if split(line) == ["quit"] { return :quit }
+  if split(line) == ["help"] { return :help }
+  name = printable_words(line).join(" ")
+  :name(if name.is_empty() { none } else { name })
+}
+
 // The line's words, in lower case.
-fn split(line: Str) -> List<Text> {
-  key = unicode.name_key(line)
-  words = unicode.split_where(key, c => c.is_space()).filter(word => not word.is_empty())
-  if not words.all(word => is_printable(word)) {
+fn split(line: Str) -> List<Text> { printable_words(unicode.name_key(line)) }
+
+fn printable_words(line: Str) -> List<Text> {
+  words = unicode.split_where(line, c => c.is_space()).filter(word => not word.is_empty())
+  if words.any(word => word.chars.any(c => c.is_unsafe_to_print())) {
     fail refusal("That line has characters that can't be printed.")
   }
 
   words.map(word => copy word)
 }
-
-pub fn is_printable(text: Str) -> Bool { not text.chars.any(c => c.is_unsafe_to_print()) }
 
 // To a puppy, Zib! and "zib" are the same sound.
 fn unpunctuated(word: Str) -> Text { word.trim_chars(punctuation) }

@@ -1,0 +1,138 @@
+// The game from start to finish. It takes a line and answers with paragraphs, and uses no ports.
+import random { Rng }
+import ./commands { Command, Refusal, refusal }
+import ./help
+import ./mind { Mind }
+import ./outing { Outing, Signal, turns_per_outing }
+import ./story
+import ./world { Place }
+
+type Phase = naming | home | out(Outing)
+
+pub type Game {
+  rng: Rng,
+  mind: Mind,
+  name: Text = "Biscuit",
+  phase: Phase = :naming,
+  words: List<Text> = [],  // in the order that they were first said
+  has_pouch: Bool = true,
+  pub readonly has_quit: Bool = false,
+}
+
+pub fn Game.new(seed: Int) -> Game { Game { rng: random.new(seed), mind: Mind() } }
+
+pub fn Game.play(edit self, line: Str) -> List<Text> {
+  @answer(line) catch Refusal(refused) { [refused.message] }
+}
+
+fn Game.answer(edit self, line: Str) -> List<Text> {
+  // A line that's refused costs nothing.
+  claim if fails { identical(self, old self) }
+
+  command = if @phase is :naming { commands.parse_name(line) } else { commands.parse(line, @words) }
+  var reply = @obey(command)
+  if command is not :help | :quit { reply.append(@prompt()) }
+  reply
+}
+
+fn Game.obey(edit self, command: Command) -> List<Text> {
+  claim if fails { identical(self, old self) }
+
+  // Only a treat teaches.
+  claim command is :treat or identical(@mind.links, old @mind.links)
+
+  match command {
+    :name(name) => @meet(name)
+    :blank => @carry_on()
+    :go(place) => @go(place)
+    :signal(signal) => @take_turn(signal)
+    :treat => @treat()
+    :pouch => @carry_treats(true)
+    :pocket => @carry_treats(false)
+    :home => @go_home()
+    :help => help.lines()
+    :quit => {
+      @has_quit = true
+      ["{@name} watches the door until you come back."]
+    }
+  }
+}
+
+// Says where things stand, and what the player can do next.
+pub fn Game.prompt(self) -> List<Text> {
+  match @phase {
+    :naming => ["What's the puppy's name? (Press Enter for {@name}.)"]
+    :home => ["Where to? {Place.all.map(place => "go {place.name}").join(", ")}"]
+    :out(outing) => [@outing_prompt(outing)]
+  }
+}
+
+fn Game.outing_prompt(self, outing: Outing) -> Text {
+  if outing.is_over() { return "{@name} is worn out. Press Enter to call it a day." }
+
+  ahead = if outing.coming is some(sight) {
+    "You spot {sight.label} before {@name} does."
+  } else {
+    "All is quiet."
+  }
+
+  "[Turn {outing.turns_taken + 1} of {turns_per_outing}] {ahead}"
+}
+
+fn Game.meet(edit self, name: Text?) -> List<Text> {
+  if name is some(chosen) { @name = chosen }
+  @phase = :home
+  help.first_advice(@name)
+}
+
+// Enter does the obvious thing: it watches the puppy, or takes a tired one home.
+fn Game.carry_on(edit self) -> List<Text> {
+  :out(outing) = @phase else return []
+  if outing.is_over() { @go_home() } else { @take_turn(Signal {}) }
+}
+
+fn Game.go(edit self, place: Place) -> List<Text> {
+  if @phase is :out(_) { fail refusal("Finish this outing first, by typing home.") }
+
+  outing = Outing(1, place, edit @rng)
+  reply: List<Text> = ["", story.setting_out(place, outing.quirk.label)]
+  @phase = :out(outing)
+  reply
+}
+
+fn Game.take_turn(edit self, signal: Signal) -> List<Text> {
+  :out(outing) = edit @phase else fail refusal("Go on an outing first.")
+  if outing.is_over() {
+    fail refusal("{@name} is too tired for more. Press Enter to call it a day.")
+  }
+
+  if signal.word is some(word) { _ = @words.push_unique(word) }
+  event = outing.take_turn(signal, @has_pouch, edit @mind, edit @rng)
+  [story.event(@name, event, outing.turns_taken)]
+}
+
+fn Game.treat(edit self) -> List<Text> {
+  :out(outing) = edit @phase else fail refusal("Treats are for outings.")
+  if @mind.recent.is_empty() {
+    fail refusal("{@name} hasn't done anything new to reward yet.")
+  }
+
+  [story.treat(@name, outing.treat(@has_pouch, edit @mind, edit @rng))]
+}
+
+fn Game.carry_treats(edit self, has_pouch: Bool) -> List<Text> {
+  @has_pouch = has_pouch
+  if has_pouch {
+    return ["The treats are in the pouch on your belt: quick to reach, and easy to see."]
+  }
+
+  ["The treats are in your pocket: out of sight, but sometimes slow to find."]
+}
+
+fn Game.go_home(edit self) -> List<Text> {
+  if @phase is not :out(_) { fail refusal("You aren't on an outing.") }
+
+  @mind.forget_recent()
+  @phase = :home
+  ["{@name} falls asleep on your foot."]
+}

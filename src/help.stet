@@ -1,0 +1,42 @@
+// The game's instructions.
+
+pub fn opening() -> List<Text> {
+  [
+    "WHAT THE PUPPY LEARNED",
+    "",
+    "There's a puppy in your hall. In twelve weeks you'll walk it through the busiest park in town, with no treats, where it will have to sit, lie down, come and heel when you ask.",
+    "",
+    "It will learn exactly what you reward. That may not be what you meant.",
+    "",
+  ]
+}
+
+pub fn first_advice(name: Str) -> List<Text> {
+  [
+    "{name} sneezes, and accepts the name.",
+    "",
+    "Make up a word for each trick. Any word will do, since {name} knows none. To start, you might try:",
+    "  go kitchen      begin an outing",
+    "  lure sit zib    say \"zib\", and tempt the puppy to sit",
+    "  treat           if it sat",
+    "  say zib         later on, see whether the word works alone",
+    "Type help for the rest.",
+  ]
+}
+
+pub fn lines() -> List<Text> {
+  [
+    "At home",
+    "  go PLACE          begin an outing",
+    "On an outing, each of these takes a turn",
+    "  say WORD          say a word. After the first time, just type the word",
+    "  lure TRICK WORD   tempt it to sit, down, come or heel. WORD is optional",
+    "  wait, or Enter    see what it does by itself",
+    "and these don't",
+    "  treat, or t       reward the last three things it did, the latest most",
+    "  home              end the outing",
+    "At any time",
+    "  pouch, pocket     carry treats in view, or hidden but slower to reach",
+    "  help, quit",
+  ]
+}
