@@ -12,6 +12,7 @@ pub type Command =
   | pouch
   | pocket
   | home
+  | rest
   | help
   | quit
 
@@ -38,6 +39,7 @@ pub fn parse(line: Str, known_words: [Text]) -> Command {
     ["pouch"] => :pouch
     ["pocket"] => :pocket
     ["home"] => :home
+    ["rest"] => :rest
     ["help"] | ["?"] => :help
     ["quit"] => :quit
     [word] if known_words.has(unpunctuated(word)) => :signal(Signal { word: unpunctuated(word) })

@@ -1,5 +1,6 @@
 // The game from start to finish. It takes a line and answers with paragraphs, and uses no ports.
 import random { Rng }
+import ./calendar { Calendar, last_week, treats_per_week }
 import ./commands { Command, Refusal, refusal }
 import ./help
 import ./mind { Mind }
@@ -7,19 +8,24 @@ import ./outing { Outing, Signal, turns_per_outing }
 import ./story
 import ./world { Place }
 
-type Phase = naming | home | out(Outing)
+type Phase = naming | home | out(Outing) | finished
 
 pub type Game {
   rng: Rng,
   mind: Mind,
+  calendar: Calendar = Calendar(),
   name: Text = "Biscuit",
   phase: Phase = :naming,
   words: List<Text> = [],  // in the order that they were first said
   has_pouch: Bool = true,
   pub readonly has_quit: Bool = false,
 }
+  // The puppy never eats more treats than the weeks have brought.
+  claim @mind.treats_eaten <= @calendar.week * 10
 
 pub fn Game.new(seed: Int) -> Game { Game { rng: random.new(seed), mind: Mind() } }
+
+fn Game.treats_left(self) -> Int { @calendar.treats_supplied() - @mind.treats_eaten }
 
 pub fn Game.play(edit self, line: Str) -> List<Text> {
   @answer(line) catch Refusal(refused) { [refused.message] }
@@ -50,6 +56,7 @@ fn Game.obey(edit self, command: Command) -> List<Text> {
     :pouch => @carry_treats(true)
     :pocket => @carry_treats(false)
     :home => @go_home()
+    :rest => @rest()
     :help => help.lines()
     :quit => {
       @has_quit = true
@@ -62,13 +69,27 @@ fn Game.obey(edit self, command: Command) -> List<Text> {
 pub fn Game.prompt(self) -> List<Text> {
   match @phase {
     :naming => ["What's the puppy's name? (Press Enter for {@name}.)"]
-    :home => ["Where to? {Place.all.map(place => "go {place.name}").join(", ")}"]
+    :home => @home_prompt()
     :out(outing) => [@outing_prompt(outing)]
+    :finished => ["The twelve weeks are over. Type quit to leave."]
   }
 }
 
+fn Game.home_prompt(self) -> List<Text> {
+  outings = @calendar.outings_left.with_noun("outing", "outings")
+  places = Place.all.filter(place => @calendar.is_open(place)).map(place => place.name)
+  [
+    "",
+    "[Week {@calendar.week} of {last_week}, {outings} left, {@treats_label()}] Where will you go: {places.join(", ")}?",
+  ]
+}
+
+fn Game.treats_label(self) -> Text { @treats_left().with_noun("treat", "treats") }
+
 fn Game.outing_prompt(self, outing: Outing) -> Text {
-  if outing.is_over() { return "{@name} is worn out. Press Enter to call it a day." }
+  if outing.is_over() {
+    return "[{@treats_label()}] {@name} is worn out. Press Enter to call it a day."
+  }
 
   ahead = if outing.coming is some(sight) {
     "You spot {sight.label} before {@name} does."
@@ -76,7 +97,7 @@ fn Game.outing_prompt(self, outing: Outing) -> Text {
     "All is quiet."
   }
 
-  "[Turn {outing.turns_taken + 1} of {turns_per_outing}] {ahead}"
+  "[Turn {outing.turns_taken + 1} of {turns_per_outing}, {@treats_label()}] {ahead}"
 }
 
 fn Game.meet(edit self, name: Text?) -> List<Text> {
@@ -91,20 +112,40 @@ fn Game.carry_on(edit self) -> List<Text> {
   if outing.is_over() { @go_home() } else { @take_turn(Signal {}) }
 }
 
-fn Game.go(edit self, place: Place) -> List<Text> {
-  if @phase is :out(_) { fail refusal("Finish this outing first, by typing home.") }
+fn Game.refuse_unless_home(self) {
+  match @phase {
+    :home => {}
+    :naming => fail refusal("The puppy needs a name first.")
+    :out(_) => fail refusal("Finish this outing first, by typing home.")
+    :finished => fail refusal("The twelve weeks are over.")
+  }
+}
 
-  outing = Outing(1, place, edit @rng)
+fn Game.go(edit self, place: Place) -> List<Text> {
+  @refuse_unless_home()
+  if place == :park {
+    fail refusal("The park is for the big walk, after week {last_week}.")
+  }
+
+  if not @calendar.is_open(place) {
+    fail refusal("{@name} is too young for {place.label} until week {place.first_week}.")
+  }
+
+  @calendar.use_outing()
+  outing = Outing(@calendar.week, place, edit @rng)
   reply: List<Text> = ["", story.setting_out(place, outing.quirk.label)]
   @phase = :out(outing)
   reply
 }
 
 fn Game.take_turn(edit self, signal: Signal) -> List<Text> {
+  has_treats = @treats_left() > 0
   :out(outing) = edit @phase else fail refusal("Go on an outing first.")
   if outing.is_over() {
     fail refusal("{@name} is too tired for more. Press Enter to call it a day.")
   }
+
+  if signal.lure is not none and not has_treats { fail refusal("You have no treat to lure with.") }
 
   if signal.word is some(word) { _ = @words.push_unique(word) }
   event = outing.take_turn(signal, @has_pouch, edit @mind, edit @rng)
@@ -112,7 +153,9 @@ fn Game.take_turn(edit self, signal: Signal) -> List<Text> {
 }
 
 fn Game.treat(edit self) -> List<Text> {
+  has_treats = @treats_left() > 0
   :out(outing) = edit @phase else fail refusal("Treats are for outings.")
+  if not has_treats { fail refusal("You're out of treats.") }
   if @mind.recent.is_empty() {
     fail refusal("{@name} hasn't done anything new to reward yet.")
   }
@@ -134,5 +177,31 @@ fn Game.go_home(edit self) -> List<Text> {
 
   @mind.forget_recent()
   @phase = :home
-  ["{@name} falls asleep on your foot."]
+  var reply: List<Text> = ["{@name} falls asleep on your foot."]
+  if @calendar.outings_left == 0 { reply.append(@end_week()) }
+  reply
+}
+
+fn Game.rest(edit self) -> List<Text> {
+  @refuse_unless_home()
+
+  reply: List<Text> = ["{@name} spends the rest of the week growing."]
+  reply + @end_week()
+}
+
+fn Game.end_week(edit self) -> List<Text> {
+  if @calendar.week == last_week {
+    @phase = :finished
+    return []
+  }
+
+  @calendar.next_week()
+  var news = "You buy {treats_per_week} more treats."
+  for place in Place.all {
+    if place.first_week == @calendar.week {
+      news.add(" {@name} is old enough for {place.label} now.")
+    }
+  }
+
+  ["", "WEEK {@calendar.week}", news]
 }

@@ -40,3 +40,32 @@ test "an outing's last action can still be rewarded" {
   game.type_in([""])
   expect game.phase is :home
 }
+
+test "two outings make a week, and leftover treats are kept" {
+  var game = after(["go kitchen", "wait", "t", "home", "go lounge"])
+  expect game.type_in(["home"]).contains("old enough for the garden")
+  expect game.prompt()[1]
+    == "[Week 2 of 12, 2 outings left, 19 treats] Where will you go: kitchen, lounge, garden?"
+}
+
+test "the treats run out, and so does luring" {
+  var game = after(["go kitchen"])
+  for _ in 0..8 { game.type_in(["wait", "t"]) }
+  game.type_in(["home", "go kitchen", "wait", "t", "wait", "t", "wait"])
+  expect game.type_in(["t"]) == "You're out of treats."
+  expect game.type_in(["lure sit"]) == "You have no treat to lure with."
+  expect game.type_in(["say zib"]).starts_with("You say")
+}
+
+test "a place can't be visited before its week" {
+  var game = after([])
+  expect game.type_in(["go cafe"]) == "Pip is too young for the cafe until week 8."
+  expect game.type_in(["go park"]) == "The park is for the big walk, after week 12."
+}
+
+test "training lasts twelve weeks" {
+  var game = after(["rest"; 11])
+  expect game.calendar.week == 12 and game.phase is :home
+  game.type_in(["rest"])
+  expect game.type_in([each("rest", "go kitchen")]) == "The twelve weeks are over."
+}

@@ -1,4 +1,5 @@
 // The game's instructions.
+import ./calendar { outings_per_week, treats_per_week }
 
 pub fn opening() -> List<Text> {
   [
@@ -27,7 +28,8 @@ pub fn first_advice(name: Str) -> List<Text> {
 pub fn lines() -> List<Text> {
   [
     "At home",
-    "  go PLACE          begin an outing",
+    "  go PLACE          begin an outing. There are {outings_per_week} a week",
+    "  rest              skip the rest of the week",
     "On an outing, each of these takes a turn",
     "  say WORD          say a word. After the first time, just type the word",
     "  lure TRICK WORD   tempt it to sit, down, come or heel. WORD is optional",
@@ -38,5 +40,6 @@ pub fn lines() -> List<Text> {
     "At any time",
     "  pouch, pocket     carry treats in view, or hidden but slower to reach",
     "  help, quit",
+    "You get {treats_per_week} treats a week, and keep any that are left. A lure needs a treat in your hand, but doesn't use it up.",
   ]
 }

@@ -15,15 +15,16 @@ pub table Action | verb: Str  | doing: Str   | did: Str {
 
 pub fn Action.is_trick(self) -> Bool { self is :sit | :down | :come | :heel }
 
-// `bustle` is the percentage of turns that have a distraction.
-pub table Place | label: Str    | within: Str      | bustle: Int {
-  kitchen       | "the kitchen" | "in the kitchen" | 15
-  lounge        | "the lounge"  | "in the lounge"  | 25
-  garden        | "the garden"  | "in the garden"  | 35
-  street        | "the street"  | "on the street"  | 50
-  field         | "the field"   | "in the field"   | 55
-  cafe          | "the cafe"    | "at the cafe"    | 65
-  park          | "the park"    | "in the park"    | 100
+// `bustle` is the percentage of turns that have a distraction. The park opens only when the weeks
+// of training are over.
+pub table Place | label: Str    | within: Str      | bustle: Int | first_week: Int {
+  kitchen       | "the kitchen" | "in the kitchen" | 15          | 1
+  lounge        | "the lounge"  | "in the lounge"  | 25          | 1
+  garden        | "the garden"  | "in the garden"  | 35          | 2
+  street        | "the street"  | "on the street"  | 50          | 4
+  field         | "the field"   | "in the field"   | 55          | 6
+  cafe          | "the cafe"    | "at the cafe"    | 65          | 8
+  park          | "the park"    | "in the park"    | 100         | 13
 }
 
 pub fn Place.sights(self) -> List<Sight> {
