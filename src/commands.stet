@@ -1,5 +1,6 @@
 // Turns a line that the player typed into a command.
 import unicode
+import ./calendar { Week, last_week }
 import ./outing { Signal }
 import ./world { Action, Place }
 
@@ -13,6 +14,7 @@ pub type Command =
   | pocket
   | home
   | rest
+  | diary(Week?)
   | help
   | quit
 
@@ -40,6 +42,8 @@ pub fn parse(line: Str, known_words: [Text]) -> Command {
     ["pocket"] => :pocket
     ["home"] => :home
     ["rest"] => :rest
+    ["diary"] => :diary(none)
+    ["diary", week] => :diary(parse_week(week))
     ["help"] | ["?"] => :help
     ["quit"] => :quit
     [word] if known_words.has(unpunctuated(word)) => :signal(Signal { word: unpunctuated(word) })
@@ -90,4 +94,9 @@ fn parse_destination(name: Str) -> Command {
     Place.from_name(name)
       else fail refusal("There's no such place. Press Enter at home for the list.")
   )
+}
+
+fn parse_week(digits: Str) -> Week {
+  if digits.to_int() is some(number) and Week.of(number) is some(week) { return week }
+  fail refusal("The diary's weeks go from 1 to {last_week}.")
 }

@@ -4,6 +4,7 @@ expect command("  ") == :blank
 expect command("go kitchen") == :go(:kitchen)
 expect command("Go to the\tGARDEN") == :go(:garden)
 expect command("go home") == :home
+expect command("diary 12") == :diary(12)
 expect command("t") == :treat
 expect command("wait") == :signal(Signal {})
 expect command("lure down") == :signal(Signal { lure: :down })
@@ -30,6 +31,8 @@ test "slips are refused" {
     "lure",
     "lure bark",
     "treat 2",
+    "diary 0",
+    "diary 13",
     "say a\u{1b}b",
   )
   expect command(line) fails Refusal { .. }

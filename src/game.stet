@@ -2,6 +2,7 @@
 import random { Rng }
 import ./calendar { Calendar, last_week, treats_per_week }
 import ./commands { Command, Refusal, refusal }
+import ./diary { Diary }
 import ./help
 import ./mind { Mind }
 import ./outing { Outing, Signal, turns_per_outing }
@@ -14,6 +15,7 @@ pub type Game {
   rng: Rng,
   mind: Mind,
   calendar: Calendar = Calendar(),
+  diary: Diary = Diary(),
   name: Text = "Biscuit",
   phase: Phase = :naming,
   words: List<Text> = [],  // in the order that they were first said
@@ -57,6 +59,7 @@ fn Game.obey(edit self, command: Command) -> List<Text> {
     :pocket => @carry_treats(false)
     :home => @go_home()
     :rest => @rest()
+    :diary(week) => @diary.pages(@name, week)
     :help => help.lines()
     :quit => {
       @has_quit = true
@@ -173,11 +176,12 @@ fn Game.carry_treats(edit self, has_pouch: Bool) -> List<Text> {
 }
 
 fn Game.go_home(edit self) -> List<Text> {
-  if @phase is not :out(_) { fail refusal("You aren't on an outing.") }
+  :out(outing) = @phase else fail refusal("You aren't on an outing.")
 
+  var reply: List<Text> = ["{@name} falls asleep on your foot."]
+  reply.append(@diary.record(@name, outing))
   @mind.forget_recent()
   @phase = :home
-  var reply: List<Text> = ["{@name} falls asleep on your foot."]
   if @calendar.outings_left == 0 { reply.append(@end_week()) }
   reply
 }

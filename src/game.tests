@@ -1,3 +1,5 @@
+import ./world { Action }
+
 // Plays the lines, and returns the last reply.
 fn Game.type_in(edit self, lines: [Str]) -> ignorable Text {
   var reply = ""
@@ -68,4 +70,33 @@ test "training lasts twelve weeks" {
   expect game.calendar.week == 12 and game.phase is :home
   game.type_in(["rest"])
   expect game.type_in([each("rest", "go kitchen")]) == "The twelve weeks are over."
+}
+
+test "the diary counts what the player saw" (seed: u16) {
+  var game = Game(seed), seen = Map<Action, Int>()
+  game.type_in(["Pip", "go kitchen"])
+  for _ in 0..8 {
+    told = game.type_in(["say zib"])
+    for action in Action.all {
+      if told.contains(" {action.verb.cut(' ').0}{if action == :snatch { "es" } else { "s" }}") {
+        seen.increment(action)
+      }
+    }
+  }
+
+  entry = game.type_in(["home", "diary 1"])
+  expect seen.values().sum() == 8
+  response = entry.cut_text("For \"zib\" alone, Pip").1 else panic("the word is in the diary")
+  for action in Action.all {
+    phrase = match seen.get(action) else 0 {
+      0 => ""
+      1 => "once"
+      2 => "twice"
+      count => "{count} times"
+    }
+
+    expect response.cut('.').0.contains("{action.did} {phrase}") == seen.has(action)
+  }
+
+  expect game.type_in(["diary 2"]).starts_with("The page is blank.")
 }

@@ -39,6 +39,7 @@ pub fn lines() -> List<Text> {
     "  home              end the outing",
     "At any time",
     "  pouch, pocket     carry treats in view, or hidden but slower to reach",
+    "  diary WEEK        reread a week, or leave WEEK out for all of them",
     "  help, quit",
     "You get {treats_per_week} treats a week, and keep any that are left. A lure needs a treat in your hand, but doesn't use it up.",
   ]
