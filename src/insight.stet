@@ -1,0 +1,67 @@
+// The facts that the trainer reads out of a puppy's mind. Every number that she quotes comes from
+// here.
+import ./mind { Link, Mind, whim }
+import ./world { Action, Cue }
+
+pub data Belief { link: Link, strength: Int }
+
+// All that the puppy believes, with the strongest first.
+pub fn beliefs(mind: Mind) -> List<Belief> {
+  // Nothing is made up, and nothing is left out.
+  claim every belief in result {
+    belief.strength > 0 and belief.strength == mind.strength(belief.link)
+  }
+
+  claim every link: Link {
+    if mind.strength(link) > 0 { result.any(belief => belief.link == link) }
+  }
+
+  mind.links.keys()
+    .map(link => Belief { link, strength: mind.strength(link) })
+    .filter(belief => belief.strength > 0)
+    .sorted_by(belief => -belief.strength)
+}
+
+// How likely an action is, and why.
+pub data Forecast { action: Action, percent: Int, urge: Int, reasons: List<Belief> }
+
+pub fn forecast(mind: Mind, noticed: Set<Cue>, action: Action) -> Forecast {
+  // Each reason is a real link from something noticed, and they account for the whole urge.
+  claim result.action == action
+  claim every reason in result.reasons {
+    reason.link.action == action
+      and noticed.has(reason.link.cue)
+      and reason.strength == mind.strength(reason.link)
+  }
+
+  claim result.urge == mind.urge(noticed, action)
+  claim result.urge == whim + result.reasons.sum(reason => reason.strength)
+
+  // The odds are the action's share of the draws that `Mind.choose` takes, to the nearest percent.
+  claim is_nearest_percent(
+    result.percent,
+    mind.tickets(noticed, action),
+    mind.raffle(noticed).sum(),
+  )
+
+  reasons = noticed.keys()
+    .map(cue => Belief {
+      link: Link { cue, action },
+      strength: mind.strength(Link { cue, action }),
+    })
+    .filter(reason => reason.strength > 0)
+    .sorted_by(reason => -reason.strength)
+  percent = percent_of(mind.tickets(noticed, action), mind.raffle(noticed).sum())
+  Forecast { action, percent, urge: mind.urge(noticed, action), reasons }
+}
+
+spec fn is_nearest_percent(percent: Int, part: Int, whole: Int) -> Bool {
+  -whole <= 2 * (percent * whole - 100 * part) <= whole
+}
+
+fn percent_of(part: Int, whole: Int) -> Int {
+  require part >= 0, whole > 0
+  claim is_nearest_percent(result, part, whole)
+
+  (200 * part + whole) / (2 * whole)
+}
