@@ -19,6 +19,11 @@ pub fn Calendar.treats_supplied(self) -> Int { @week * treats_per_week }
 
 pub fn Calendar.is_open(self, place: Place) -> Bool { place.first_week <= @week }
 
+// The trainer comes at the start of every second week, and stays until its first outing.
+pub fn Calendar.is_trainer_due(self) -> Bool {
+  @week % 2 == 0 and @outings_left == outings_per_week
+}
+
 pub fn Calendar.use_outing(edit self) {
   require @outings_left > 0
 

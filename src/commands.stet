@@ -2,7 +2,7 @@
 import unicode
 import ./calendar { Week, last_week }
 import ./outing { Signal }
-import ./world { Action, Place }
+import ./world { Action, Detail, Place, Scene, Sight }
 
 pub type Command =
   | name(Text?)
@@ -15,6 +15,9 @@ pub type Command =
   | home
   | rest
   | diary(Week?)
+  | trainer
+  | beliefs
+  | ask(Scene)
   | help
   | quit
 
@@ -44,6 +47,9 @@ pub fn parse(line: Str, known_words: [Text]) -> Command {
     ["rest"] => :rest
     ["diary"] => :diary(none)
     ["diary", week] => :diary(parse_week(week))
+    ["trainer"] => :trainer
+    ["beliefs"] => :beliefs
+    ["ask", ..] => :ask(parse_scene(words[1..], known_words))
     ["help"] | ["?"] => :help
     ["quit"] => :quit
     [word] if known_words.has(unpunctuated(word)) => :signal(Signal { word: unpunctuated(word) })
@@ -99,4 +105,45 @@ fn parse_destination(name: Str) -> Command {
 fn parse_week(digits: Str) -> Week {
   if digits.to_int() is some(number) and Week.of(number) is some(week) { return week }
   fail refusal("The diary's weeks go from 1 to {last_week}.")
+}
+
+const fillers: List<Text> = ["a", "about", "and", "at", "in", "my", "on", "the", "with"]
+
+// Reads a question for the trainer, such as "zib in the garden with a squirrel".
+fn parse_scene(words: [Text], known_words: [Text]) -> Scene {
+  var place: Place? = none, scene = Scene { place: :park }, at = 0
+  while at < words.size {
+    word = unpunctuated(words[at])
+    at += 1
+    if word == "say" and at < words.size {
+      set_once(edit scene.word, parse_word(words[at]), "word")
+      at += 1
+    } else if word == "lure" and at < words.size {
+      set_once(edit scene.lure, parse_trick(unpunctuated(words[at])), "lure")
+      at += 1
+    } else if Place.from_name(word) is some(named) {
+      set_once(edit place, named, "place")
+    } else if Sight.from_name(word) is some(sight) {
+      set_once(edit scene.sight, sight, "distraction")
+    } else if Detail.from_name(word) is some(detail) {
+      scene.details.push(detail)
+    } else if known_words.has(word) and scene.word is none {
+      scene.word = word
+    } else if not fillers.has(word) {
+      fail refusal("The trainer doesn't follow \"{word}\". {how_to_ask()}")
+    }
+  }
+
+  Scene { ..scene, place: place else :park }
+}
+
+fn set_once<T>(edit slot: T?, take value: T, kind: Str) {
+  if slot is not none { fail refusal("Ask about one {kind} at a time.") }
+  slot = value
+}
+
+fn how_to_ask() -> Text {
+  sights = Sight.all.map(sight => sight.name).join(", ")
+  details = Detail.all.map(detail => detail.name).join(", ")
+  "Name one of your words, a place, a distraction ({sights}), things of yours ({details}), or lure and a trick."
 }

@@ -31,9 +31,22 @@ test "slips are refused" {
     "lure",
     "lure bark",
     "treat 2",
+    "ask moon",
+    "ask lure",
+    "ask zib home",
+    "ask kitchen garden",
+    "ask dog squirrel",
     "diary 0",
     "diary 13",
     "say a\u{1b}b",
   )
   expect command(line) fails Refusal { .. }
+}
+
+test "a question for the trainer is about the park, unless it says otherwise" {
+  expect command("ask") == :ask(Scene { place: :park })
+  expect command("ask about zib in the garden, with a squirrel?")
+    == :ask(Scene { place: :garden, sight: :squirrel, word: "zib" })
+  expect command("ask say dog lure sit hat pouch")
+    == :ask(Scene { place: :park, details: [:hat, :pouch], word: "dog", lure: :sit })
 }

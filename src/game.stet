@@ -7,6 +7,7 @@ import ./help
 import ./mind { Mind }
 import ./outing { Outing, Signal, turns_per_outing }
 import ./story
+import ./trainer
 import ./world { Place }
 
 type Phase = naming | home | out(Outing) | finished
@@ -60,6 +61,9 @@ fn Game.obey(edit self, command: Command) -> List<Text> {
     :home => @go_home()
     :rest => @rest()
     :diary(week) => @diary.pages(@name, week)
+    :trainer => @consult(() => trainer.report(@name, @mind, @words))
+    :beliefs => @consult(() => trainer.all_beliefs(@name, @mind))
+    :ask(scene) => @consult(() => trainer.predict(@name, @mind, scene))
     :help => help.lines()
     :quit => {
       @has_quit = true
@@ -207,5 +211,22 @@ fn Game.end_week(edit self) -> List<Text> {
     }
   }
 
-  ["", "WEEK {@calendar.week}", news]
+  var reply: List<Text> = ["", "WEEK {@calendar.week}", news]
+  if @calendar.is_trainer_due() {
+    reply.append(trainer.visit(@name, @mind, @words, @calendar.week))
+  }
+
+  reply
+}
+
+// The trainer only ever speaks of the mind as it is now, so nothing that she says can be stale.
+fn Game.consult(self, question: fn() -> List<Text>) -> List<Text> {
+  is_here = @phase is :finished or (@phase is :home and @calendar.is_trainer_due())
+  if not is_here {
+    fail refusal(
+      "The trainer isn't here. She comes at the start of every second week, and after the walk."
+    )
+  }
+
+  question()
 }

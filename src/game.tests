@@ -100,3 +100,21 @@ test "the diary counts what the player saw" (seed: u16) {
 
   expect game.type_in(["diary 2"]).starts_with("The page is blank.")
 }
+
+test "the trainer comes every second week, and leaves when you go out" {
+  question = each("trainer", "beliefs", "ask kitchen")
+  var game = after([])
+  expect game.type_in([question]).starts_with("The trainer isn't here.")
+  expect game.type_in(["rest"]).contains("The trainer calls.")
+  expect not game.type_in([question]).starts_with("The trainer isn't here.")
+  expect game.type_in(["go kitchen", question]).starts_with("The trainer isn't here.")
+  expect game.type_in(["home", question]).starts_with("The trainer isn't here.")
+  expect not game.type_in(["rest"]).contains("The trainer calls.")
+}
+
+test "the trainer says that a word which never earned a treat means nothing" {
+  var game = after(["go kitchen", "lure sit zib", "t", "lure sit sit", "say sit", "home", "rest"])
+  report = game.type_in(["trainer"])
+  expect report.contains("\"sit\" means nothing to Pip yet.")
+  expect not report.contains("\"zib\" means nothing")
+}

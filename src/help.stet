@@ -37,6 +37,10 @@ pub fn lines() -> List<Text> {
     "and these don't",
     "  treat, or t       reward the last three things it did, the latest most",
     "  home              end the outing",
+    "While the trainer is here, every second week",
+    "  trainer           hear her report again",
+    "  beliefs           list everything that the puppy believes",
+    "  ask ...           see what it would do, and why: ask zib garden squirrel",
     "At any time",
     "  pouch, pocket     carry treats in view, or hidden but slower to reach",
     "  diary WEEK        reread a week, or leave WEEK out for all of them",

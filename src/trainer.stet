@@ -7,6 +7,20 @@ import ./world { Action, Scene }
 // A report has room for this many beliefs of each kind. The `beliefs` command gives them all.
 const highlights = 4
 
+pub fn visit(name: Str, mind: Mind, words: [Text], week: Int) -> List<Text> {
+  var lines: List<Text> = [
+    "",
+    "The trainer calls. She sits on the floor and watches {name} for a while, and then tells you what it really believes.",
+  ]
+  lines.append(report(name, mind, words))
+  lines.extend([
+    "",
+    "\"{advice(week)}\"",
+    "She'll stay until you go out. Try beliefs, or ask {words.first() else "say zib"} garden squirrel.",
+  ])
+  lines
+}
+
 pub fn report(name: Str, mind: Mind, words: [Text]) -> List<Text> {
   beliefs = insight.beliefs(mind)
   var lines: List<Text> = [
@@ -121,7 +135,7 @@ fn sum_of_reasons(forecast: Forecast) -> Text {
 }
 
 // One lesson for each visit.
-pub table advice(week: Int) -> Str {
+table advice(week: Int) -> Str {
   ..=3    => "A lure gets things started, but it takes some of the credit. Once a word has any meaning, try it alone."
   4..=5   => "Mix your tricks within an outing. If only sitting ever pays in the kitchen, it's the kitchen that means sit."
   6..=7   => "A word that's learned in one place mostly stays there. Teach it again everywhere, until the word is all that's left."
