@@ -1,6 +1,7 @@
 // The owner's diary. It's written from what could be seen, and never looks into the puppy's mind.
 import ./outing { Event, Outing }
 import ./story { listed }
+import ./walk { Stage, Walk }
 import ./world { Action }
 
 pub type Diary { outings: List<Outing> = [] }
@@ -20,7 +21,7 @@ pub fn Diary.pages(self, name: Str, week: Int?) -> List<Text> {
     if week is none or week == outing.week { pages.append(@entry(name, at)) }
   }
 
-  if pages.is_empty() { ["The page is blank."] } else { pages }
+  pages
 }
 
 fn Diary.entry(self, name: Str, at: Int) -> List<Text> {
@@ -40,6 +41,13 @@ fn Diary.entry(self, name: Str, at: Int) -> List<Text> {
     "Diary, week {outing.week}: {outing.place.label}, with {outing.quirk.label}",
     "  {sentences.join(" ")}",
   ]
+}
+
+// The last page, which belongs to no week.
+pub fn walk_entry(name: Str, walk: Walk) -> List<Text> {
+  deeds =
+    List.filled_by(walk.events.size, at => "{walk.events[at].action.did} {Stage.all[at].label}")
+  ["", "Diary, the big walk", "  {name} {listed(deeds)}."]
 }
 
 fn responses(name: Str, events: [Event]) -> List<Text> {

@@ -1,6 +1,6 @@
 // The game from start to finish. It takes a line and answers with paragraphs, and uses no ports.
 import random { Rng }
-import ./calendar { Calendar, last_week, treats_per_week }
+import ./calendar { Calendar, Week, last_week, treats_per_week }
 import ./commands { Command, Refusal, refusal }
 import ./diary { Diary }
 import ./help
@@ -8,9 +8,10 @@ import ./mind { Mind }
 import ./outing { Outing, Signal, turns_per_outing }
 import ./story
 import ./trainer
+import ./walk { Walk }
 import ./world { Place }
 
-type Phase = naming | home | out(Outing) | finished
+type Phase = naming | home | out(Outing) | walking(Walk) | finished(Walk)
 
 pub type Game {
   rng: Rng,
@@ -54,13 +55,13 @@ fn Game.obey(edit self, command: Command) -> List<Text> {
     :name(name) => @meet(name)
     :blank => @carry_on()
     :go(place) => @go(place)
-    :signal(signal) => @take_turn(signal)
+    :signal(signal) => if @phase is :walking(_) { @walk_on(signal) } else { @take_turn(signal) }
     :treat => @treat()
     :pouch => @carry_treats(true)
     :pocket => @carry_treats(false)
     :home => @go_home()
     :rest => @rest()
-    :diary(week) => @diary.pages(@name, week)
+    :diary(week) => @read_diary(week)
     :trainer => @consult(() => trainer.report(@name, @mind, @words))
     :beliefs => @consult(() => trainer.all_beliefs(@name, @mind))
     :ask(scene) => @consult(() => trainer.predict(@name, @mind, scene))
@@ -78,7 +79,14 @@ pub fn Game.prompt(self) -> List<Text> {
     :naming => ["What's the puppy's name? (Press Enter for {@name}.)"]
     :home => @home_prompt()
     :out(outing) => [@outing_prompt(outing)]
-    :finished => ["The twelve weeks are over. Type quit to leave."]
+    :walking(walk) => [
+      "",
+      (walk.next_stage() else panic("a walk that's over is finished")).prompt(@name),
+    ]
+    :finished(_) => [
+      "",
+      "[The end] You can still type trainer, beliefs, ask or diary, and then quit.",
+    ]
   }
 }
 
@@ -124,7 +132,7 @@ fn Game.refuse_unless_home(self) {
     :home => {}
     :naming => fail refusal("The puppy needs a name first.")
     :out(_) => fail refusal("Finish this outing first, by typing home.")
-    :finished => fail refusal("The twelve weeks are over.")
+    :walking(_) | :finished(_) => fail refusal("The twelve weeks are over.")
   }
 }
 
@@ -147,7 +155,7 @@ fn Game.go(edit self, place: Place) -> List<Text> {
 
 fn Game.take_turn(edit self, signal: Signal) -> List<Text> {
   has_treats = @treats_left() > 0
-  :out(outing) = edit @phase else fail refusal("Go on an outing first.")
+  :out(outing) = edit @phase else fail refusal("You aren't on an outing.")
   if outing.is_over() {
     fail refusal("{@name} is too tired for more. Press Enter to call it a day.")
   }
@@ -198,10 +206,7 @@ fn Game.rest(edit self) -> List<Text> {
 }
 
 fn Game.end_week(edit self) -> List<Text> {
-  if @calendar.week == last_week {
-    @phase = :finished
-    return []
-  }
+  if @calendar.week == last_week { return @start_walk() }
 
   @calendar.next_week()
   var news = "You buy {treats_per_week} more treats."
@@ -221,7 +226,7 @@ fn Game.end_week(edit self) -> List<Text> {
 
 // The trainer only ever speaks of the mind as it is now, so nothing that she says can be stale.
 fn Game.consult(self, question: fn() -> List<Text>) -> List<Text> {
-  is_here = @phase is :finished or (@phase is :home and @calendar.is_trainer_due())
+  is_here = @phase is :finished(_) or (@phase is :home and @calendar.is_trainer_due())
   if not is_here {
     fail refusal(
       "The trainer isn't here. She comes at the start of every second week, and after the walk."
@@ -229,4 +234,38 @@ fn Game.consult(self, question: fn() -> List<Text>) -> List<Text> {
   }
 
   question()
+}
+
+fn Game.start_walk(edit self) -> List<Text> {
+  @phase = :walking(Walk())
+  words = if @words.is_empty() { "none" } else { story.listed(@words) }
+  [
+    "",
+    "THE WALK",
+    "It's Sunday, and the whole town is in the park. You have no pouch and no treats. At each stage, say one word, or type wait to leave it to {@name}. Your words: {words}.",
+  ]
+}
+
+fn Game.walk_on(edit self, signal: Signal) -> List<Text> {
+  :walking(walk) = edit @phase else panic("only a walk has stages")
+  if signal.lure is not none { fail refusal("There's no luring in the park.") }
+
+  stage = walk.next_stage() else panic("a walk that's over is finished")
+  event = walk.step(signal.word, edit @mind, edit @rng)
+  var reply: List<Text> = [
+    "{story.event(@name, event, walk.events.size)} {stage.outcome(event.action)}",
+  ]
+  if walk.next_stage() is none {
+    reply.extend(["", walk.ending(@name), ""])
+    reply.append(trainer.debrief(@name, @mind, walk))
+    @phase = :finished(walk)
+  }
+
+  reply
+}
+
+fn Game.read_diary(self, week: Week?) -> List<Text> {
+  var pages = @diary.pages(@name, week)
+  if week is none and @phase is :finished(walk) { pages.append(diary.walk_entry(@name, walk)) }
+  if pages.is_empty() { ["The page is blank."] } else { pages }
 }

@@ -118,3 +118,23 @@ test "the trainer says that a word which never earned a treat means nothing" {
   expect report.contains("\"sit\" means nothing to Pip yet.")
   expect not report.contains("\"zib\" means nothing")
 }
+
+test "the walk has no treats, lures or trainer, and Enter doesn't waste a stage" {
+  var game = after(["rest"; 12])
+  before = copy game
+  game.type_in([each("treat", "lure sit", "trainer", "home", "")])
+  expect game.phase == before.phase and game.mind.treats_eaten == 0
+}
+
+test "after eight stages come the ending, the trainer's reasons and the diary's last page" {
+  var game = after(["rest"; 12])
+  expect game.type_in(["say zib"; 7]).contains("[8 of 8]")
+  ending = game.type_in(["wait"])
+  expect ending.contains("Pip got 0 of 8 right.")
+  expect ending.contains(
+    "from an urge of 1100 = a squirrel 1000 + whim 100\n  come: under 1%, from a whim of 100"
+  )
+  expect game.type_in(["diary"]).contains("chased under the oak")
+  expect game.type_in(["beliefs"]).starts_with("Everything that Pip believes")
+  expect game.type_in(["wait"]) == "You aren't on an outing."
+}

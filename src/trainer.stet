@@ -2,6 +2,7 @@
 import ./insight { Belief, Forecast }
 import ./mind { Mind, whim }
 import ./story { listed }
+import ./walk { Walk }
 import ./world { Action, Scene }
 
 // A report has room for this many beliefs of each kind. The `beliefs` command gives them all.
@@ -120,11 +121,13 @@ pub fn predict(name: Str, mind: Mind, scene: Scene) -> List<Text> {
   noticed = scene.cues()
   var lines: List<Text> = ["Suppose that {name} notices {listed(noticed.map(cue => cue.label()))}."]
   forecasts = Action.all.map(action => insight.forecast(mind, noticed, action))
-  for forecast in forecasts.sorted_by(each => -each.urge) {
-    lines.push("  {forecast.action.verb}: {chance(forecast)}, from {sum_of_reasons(forecast)}")
-  }
+  for forecast in forecasts.sorted_by(each => -each.urge) { lines.push(forecast_line(forecast)) }
 
   lines
+}
+
+fn forecast_line(forecast: Forecast) -> Text {
+  "  {forecast.action.verb}: {chance(forecast)}, from {sum_of_reasons(forecast)}"
 }
 
 fn sum_of_reasons(forecast: Forecast) -> Text {
@@ -132,6 +135,23 @@ fn sum_of_reasons(forecast: Forecast) -> Text {
 
   terms = forecast.reasons.map(reason => "{reason.link.cue.label()} {reason.strength}")
   "an urge of {forecast.urge} = {terms.join(" + ")} + whim {whim}"
+}
+
+// Explains each mistake. The walk has no treats, so the mind is still the one that made them.
+pub fn debrief(name: Str, mind: Mind, walk: Walk) -> List<Text> {
+  if walk.mistakes().is_empty() {
+    return ["The trainer has been following behind. For once, she has nothing to explain."]
+  }
+
+  var lines: List<Text> = ["The trainer has been following behind, and explains what went wrong."]
+  for (stage, event) in walk.mistakes() {
+    lines.push("{name} {event.action.did} {stage.label}.")
+    for action in [event.action, stage.wanted] {
+      lines.push(forecast_line(insight.forecast(mind, event.noticed.cues(), action)))
+    }
+  }
+
+  lines
 }
 
 // One lesson for each visit.
