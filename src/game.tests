@@ -1,3 +1,4 @@
+import ./walk { Stage }
 import ./world { Action }
 
 // Plays the lines, and returns the last reply.
@@ -137,4 +138,61 @@ test "after eight stages come the ending, the trainer's reasons and the diary's 
   expect game.type_in(["diary"]).contains("chased under the oak")
   expect game.type_in(["beliefs"]).starts_with("Everything that Pip believes")
   expect game.type_in(["wait"]) == "You aren't on an outing."
+}
+
+// Whole games, played by owners who go only by what a player could see.
+type Owner = careful | kitchen_only | always_lures | treats_everything
+
+fn word_for(trick: Action) -> Text { "{trick.name}o" }
+
+fn Game.train(edit self, owner: Owner) {
+  var confidence = Map<Action, Int>(), lessons = 0, outings = 0
+  while @phase is :home {
+    newest = Place.all
+      .filter(place => @calendar.is_open(place))
+      .reversed()
+      .first_items(3)
+      .map(place => place.name)
+    outings += 1
+    @type_in([
+      "go {if owner == :kitchen_only { "kitchen" } else { newest[outings % newest.size] }}",
+    ])
+    for _ in 0..turns_per_outing {
+      trick = Action.all[lessons % 4]
+      edit sure = confidence.get_or_insert(trick, 0)
+      lures = @treats_left() > 0 and (owner == :always_lures or sure < 2)
+      told = @type_in([
+        if lures { "lure {trick.name} {word_for(trick)}" } else { "say {word_for(trick)}" },
+      ])
+      obeyed = told.contains(" {trick.verb.cut(' ').0}s")
+      sure = (sure + if obeyed { 1 } else { -1 }).clamp(0, 4)
+      if obeyed { lessons += 1 }
+      if obeyed or owner == :treats_everything { @type_in(["treat"]) }
+    }
+
+    @type_in(["home"])
+  }
+}
+
+// The stages that the owner's puppies get right, out of 80 in ten games.
+fn total_score(owner: Owner) -> Int {
+  var total = 0
+  for seed in 0..10 {
+    var game = Game(seed)
+    game.type_in(["Pip"])
+    game.train(owner)
+    for stage in Stage.all { game.type_in(["say {word_for(stage.wanted)}"]) }
+    :finished(walk) = game.phase else panic("eight stages finish the walk")
+    total += walk.score()
+  }
+
+  total
+}
+
+test "careful training wins, and each shortcut costs" {
+  set_time_limit(120s)
+  expect total_score(:careful) >= 66
+  expect 40 <= total_score(:always_lures) <= 60
+  expect 25 <= total_score(:kitchen_only) <= 48
+  expect total_score(:treats_everything) <= 20
 }
