@@ -31,26 +31,40 @@ pub fn report(name: Str, mind: Mind, words: [Text]) -> List<Text> {
   if words.is_empty() { lines.push("  You haven't said a word to {name} yet.") }
   for word in words { lines.append(about_word(name, mind, beliefs, word)) }
 
-  // An instinct counts as taught once treats have made it stronger than it was at birth.
-  newborn = Mind()
-  taught = beliefs.filter(
-    belief => not belief.link.cue.is_word() and belief.strength > newborn.strength(belief.link)
-  )
-  lines.append(
-    section(
-      "Cues that you may not have meant to give",
-      taught.filter(belief => belief.link.action.is_trick()),
-    )
-  )
-  lines.append(
-    section(
-      "Bad habits that you've paid for",
-      taught.filter(belief => not belief.link.action.is_trick()),
-    )
-  )
+  (tricks, habits) = side_effects(beliefs)
+  lines.append(section("Cues that you may not have meant to give", tricks))
+  lines.append(section("Bad habits that you've paid for", habits))
   lines.append(section("Strongest temptations", beliefs.filter(belief => is_temptation(belief))))
+
+  lures = beliefs.filter(belief => is_following_lure(belief)).map(belief => meaning(belief))
+  if not lures.is_empty() {
+    lines.extend(["Following your lure", "  {lures.join(", ")}"])
+  }
+
   lines
 }
+
+// What treats have taught apart from words and lures, with the most taught first. The tricks are in
+// the first list, and the mischief in the second.
+fn side_effects(beliefs: [Belief]) -> (List<Belief>, List<Belief>) {
+  taught = beliefs
+    .filter(
+      belief => belief.strength > inborn(belief)
+        and not belief.link.cue.is_word()
+        and not is_following_lure(belief)
+    )
+    .sorted_by(belief => inborn(belief) - belief.strength)
+  (
+    taught.filter(belief => belief.link.action.is_trick()),
+    taught.filter(belief => not belief.link.action.is_trick()),
+  )
+}
+
+const newborn = Mind()
+
+fn inborn(belief: Belief) -> Int { newborn.strength(belief.link) }
+
+fn is_following_lure(belief: Belief) -> Bool { belief.link.cue == :lure(belief.link.action) }
 
 fn is_temptation(belief: Belief) -> Bool {
   belief.link.cue is :sight(sight) and belief.link.action == sight.instinct
@@ -61,14 +75,20 @@ fn section(title: Str, beliefs: [Belief]) -> List<Text> {
 
   var lines: List<Text> = [title]
   for belief in beliefs.first_items(highlights) { lines.push(belief_line(belief)) }
-  if beliefs.size > highlights {
-    lines.push("  and {beliefs.size - highlights} more, none stronger")
-  }
+  if beliefs.size > highlights { lines.push("  and {beliefs.size - highlights} more") }
 
   lines
 }
 
-fn belief_line(belief: Belief) -> Text { "  {belief.link.cue.label()} -> {meaning(belief)}" }
+fn belief_line(belief: Belief) -> Text {
+  line = "  {belief.link.cue.label()} -> {meaning(belief)}"
+  if inborn(belief) == 0 { return line }
+  if inborn(belief) == belief.strength {
+    "{line}, inborn"
+  } else {
+    "{line}, from {inborn(belief)} at birth"
+  }
+}
 
 fn meaning(belief: Belief) -> Text { "{belief.link.action.verb} ({belief.strength})" }
 
@@ -78,28 +98,33 @@ fn about_word(name: Str, mind: Mind, beliefs: [Belief], word: Str) -> List<Text>
   strongest =
     general.first() else local.first() else return ["  \"{word}\" means nothing to {name} yet."]
 
-  var lines: List<Text> = [
-    if general.is_empty() {
-      "  \"{word}\" means nothing by itself."
-    } else {
-      "  \"{word}\" means {listed(general.map(belief => meaning(belief)))}."
-    },
-  ]
-
   action = strongest.link.action
-  odds = [Scene { place: :park, word }, Scene { place: :park, word, sight: :squirrel }].map(
-    scene => chance(insight.forecast(mind, scene.cues(), action))
-  )
-  var sentence = "    Odds that it will {action.verb}: "
+  in_park = insight.forecast(mind, Scene { place: :park, word }.cues(), action)
+  tempted = insight.forecast(mind, Scene { place: :park, word, sight: :squirrel }.cues(), action)
+  var lines: List<Text> = ["  \"{word}\" means {meanings(general)}."], odds = List<Text>()
   if local.first() is some(tied) and tied.link.cue is :word_in(_, place) {
-    lines.push("    It's most tied to {place.label}, where it also means {meaning(tied)}.")
-    sentence.add(
-      "{chance(insight.forecast(mind, Scene { place, word }.cues(), action))} {place.within}, "
-    )
+    at_home = insight.forecast(mind, Scene { place, word }.cues(), action)
+    odds.push("{chance(at_home)} {place.within}")
+    lines.push("    Said {place.within}, it also means {meaning(tied)}.")
+    if at_home.percent >= 2 * in_park.percent and at_home.percent >= 50 {
+      lines.push("    {name} thinks that {action.doing} is something that pays {place.within}.")
+    }
   }
 
-  lines.push("{sentence}{odds[0]} in the park, {odds[1]} there with a squirrel.")
+  odds.extend(["{chance(in_park)} in the park", "{chance(tempted)} there with a squirrel"])
+  lines.push("    Odds that it will {action.verb}: {odds.join(", ")}.")
   lines
+}
+
+fn meanings(beliefs: [Belief]) -> Text {
+  if beliefs.is_empty() { return "nothing by itself" }
+
+  var parts = beliefs.first_items(2).map(belief => meaning(belief))
+  if beliefs.size > 2 {
+    parts.push((beliefs.size - 2).with_noun("other thing", "other things"))
+  }
+
+  listed(parts)
 }
 
 // Nothing that a puppy does is certain, or impossible.
@@ -159,7 +184,7 @@ table advice(week: Int) -> Str {
   ..=3    => "A lure gets things started, but it takes some of the credit. Once a word has any meaning, try it alone."
   4..=5   => "Mix your tricks within an outing. If only sitting ever pays in the kitchen, it's the kitchen that means sit."
   6..=7   => "A word that's learned in one place mostly stays there. Teach it again everywhere, until the word is all that's left."
-  8..=9   => "Every treat for something else, with a temptation in view, wears that temptation down. Lure if you have to."
+  8..=9   => "Pay for something else with a temptation in view, and the temptation wears down. But not if it gave in just before: then you're paying for both."
   10..=11 => "A treat that's expected teaches very little. Save them for the hard moments."
   else    => "There'll be no pouch and no lure in the park. Find out now what's left without them."
 }

@@ -19,7 +19,8 @@ test "a report covers words, accidental cues and bad habits" {
     "",
     "Words (the numbers are strengths, and the odds are with no pouch or lure)",
     "  \"zib\" means sit (100).",
-    "    It's most tied to the kitchen, where it also means sit (300).",
+    "    Said in the kitchen, it also means sit (300).",
+    "    Pip thinks that sitting is something that pays in the kitchen.",
     "    Odds that it will sit: 94% in the kitchen, 18% in the park, 1% there with a squirrel.",
     "  \"plop\" means nothing to Pip yet.",
     "Cues that you may not have meant to give",
@@ -30,11 +31,13 @@ test "a report covers words, accidental cues and bad habits" {
     "  your yellow hat -> bark (40)",
     "  having you around -> bark (20)",
     "Strongest temptations",
-    "  a squirrel -> chase (1000)",
-    "  dropped food -> snatch (900)",
-    "  another dog -> bark (800)",
-    "  a child -> jump up (700)",
-    "  and 2 more, none stronger",
+    "  a squirrel -> chase (1000), inborn",
+    "  dropped food -> snatch (900), inborn",
+    "  another dog -> bark (800), inborn",
+    "  a child -> jump up (700), inborn",
+    "  and 2 more",
+    "Following your lure",
+    "  sit (600), lie down (600), come (600), heel (600)",
   ]
 }
 
@@ -52,4 +55,15 @@ test "the full list has a line for every link that has any strength" {
   lines = all_beliefs("Pip", pupil())
   expect lines.size == 1 + pupil().links.count((_, strength) => strength > 0)
   expect lines.has("  \"zib\" in the kitchen -> sit (300)")
+}
+
+test "a bad habit is ranked by what was taught, and not by what was inborn" {
+  var mind = Mind()
+  mind.remember(Memory { noticed: Scene { place: :street, sight: :dog }.cues(), action: :bark })
+  mind.reward()
+  expect side_effects(insight.beliefs(mind)).1.map(belief => belief_line(belief)) == [
+    "  being on the street -> bark (40)",
+    "  another dog -> bark (820), from 800 at birth",
+    "  having you around -> bark (20)",
+  ]
 }
