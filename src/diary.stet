@@ -27,20 +27,35 @@ pub fn Diary.pages(self, name: Str, week: Int?) -> List<Text> {
 fn Diary.entry(self, name: Str, at: Int) -> List<Text> {
   outing = @outings[at]
   earlier = @outings[..at].flat_map(past => past.events)
-  sentences: List<Text> = if outing.events.is_empty() {
-    ["We'd hardly begun when we stopped."]
-  } else {
-    responses(name, outing.events)
-      + distractions(outing.events)
-      + firsts(earlier, outing.events)
-      + [payments(outing.events)]
-  }
-
-  [
+  heading: List<Text> = [
     "",
     "Diary, week {outing.week}: {outing.place.label}, with {outing.quirk.label}",
-    "  {sentences.join(" ")}",
   ]
+  if outing.events.is_empty() { return heading + ["  We'd hardly begun when we stopped."] }
+
+  var lines: List<Text> = [mood(outing.events)]
+  lines.append(responses(name, outing.events))
+  lines.append(distractions(outing.events))
+  lines.append(firsts(earlier, outing.events))
+  lines.push(payments(outing.events))
+  heading + lines.map(line => "  {line}")
+}
+
+fn mood(events: [Event]) -> Text {
+  mischief = events.filter(event => not event.action.is_trick())
+  if mischief.is_empty() {
+    return "Not one bit of mischief. I keep checking that it's the same dog."
+  }
+
+  if mischief.any(event => event.was_treated) {
+    return "There was mischief, and I'm afraid that I paid for some of it."
+  }
+
+  if 2 * mischief.size > events.size {
+    return "Mostly mischief. It's lucky that it has those ears."
+  }
+
+  "A little mischief, but we're both trying."
 }
 
 // The last page, which belongs to no week.
@@ -81,7 +96,7 @@ fn firsts(earlier: [Event], events: [Event]) -> List<Text> {
   var known = Set.of(earlier.filter_map(event => feat(event))), sentences = List<Text>()
   for (word, trick) in events.filter_map(event => feat(event)) {
     if known.add((word, trick)) {
-      sentences.push("Its first treat for {trick.doing} to \"{word}\" with no lure!")
+      sentences.push("A first! It {trick.did} for \"{word}\" alone, and got a treat.")
     }
   }
 

@@ -25,6 +25,13 @@ expect payments(afternoon()) == "It got a treat right after it sat 3 times and b
 expect payments(afternoon()[1..2]) == "No treats."
 
 test "a first is noted once" {
-  expect firsts([], afternoon()) == ["Its first treat for sitting to \"zib\" with no lure!"]
+  expect firsts([], afternoon()) == ["A first! It sat for \"zib\" alone, and got a treat."]
   expect firsts(afternoon(), afternoon()).is_empty()
+}
+
+test "the day's mood follows its mischief" {
+  expect mood(afternoon()[..1]).starts_with("Not one bit")
+  expect mood(afternoon()[..4]).starts_with("A little mischief")
+  expect mood(afternoon()[1..2]).starts_with("Mostly mischief")
+  expect mood(afternoon()).contains("I paid for some of it")
 }
