@@ -53,9 +53,16 @@ pub fn parse(line: Str, known_words: [Text]) -> Command {
     ["help"] | ["?"] => :help
     ["quit"] => :quit
     [word] if known_words.has(unpunctuated(word)) => :signal(Signal { word: unpunctuated(word) })
+    [word] if Place.from_name(word) is some(place) => :go(place)
     else =>
       fail refusal("That isn't a command. Type help for the list, or say WORD for a new word.")
   }
+}
+
+// Returns true if typing this word by itself would do something other than say it.
+pub fn needs_say(word: Text) -> Bool {
+  command = parse(word, [word]) catch _ { return true }
+  command != :signal(Signal { word })
 }
 
 // Reads the answer to the question of the puppy's name.

@@ -5,6 +5,8 @@ expect command("go kitchen") == :go(:kitchen)
 expect command("Go to the\tGARDEN") == :go(:garden)
 expect command("go home") == :home
 expect command("diary 12") == :diary(12)
+expect command("kitchen") == :go(:kitchen)
+expect needs_say("wait") and needs_say("go") and not needs_say("zib") and not needs_say("park")
 expect command("t") == :treat
 expect command("wait") == :signal(Signal {})
 expect command("lure down") == :signal(Signal { lure: :down })

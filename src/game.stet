@@ -41,7 +41,7 @@ fn Game.answer(edit self, line: Str) -> List<Text> {
 
   command = if @phase is :naming { commands.parse_name(line) } else { commands.parse(line, @words) }
   var reply = @obey(command)
-  if command is not :help | :quit { reply.append(@prompt()) }
+  if command is not :quit { reply.append(@prompt()) }
   reply
 }
 
@@ -162,9 +162,16 @@ fn Game.take_turn(edit self, signal: Signal) -> List<Text> {
 
   if signal.lure is not none and not has_treats { fail refusal("You have no treat to lure with.") }
 
-  if signal.word is some(word) { _ = @words.push_unique(word) }
   event = outing.take_turn(signal, @has_pouch, edit @mind, edit @rng)
-  [story.event(@name, event, outing.turns_taken)]
+  var reply: List<Text> = [story.event(@name, event, outing.turns_taken)]
+  if signal.word is some(word) and not @words.has(word) {
+    @words.push(word)
+    if commands.needs_say(word) {
+      reply.push("(\"{word}\" is also a command, so always type it as: say {word})")
+    }
+  }
+
+  reply
 }
 
 fn Game.treat(edit self) -> List<Text> {

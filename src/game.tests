@@ -140,6 +140,13 @@ test "after eight stages come the ending, the trainer's reasons and the diary's 
   expect game.type_in(["wait"]) == "You aren't on an outing."
 }
 
+test "choosing a command as a word brings one warning" {
+  var game = after(["kitchen"])
+  expect game.type_in(["say wait"]).contains("always type it as: say wait")
+  expect not game.type_in(["say wait"]).contains("always type")
+  expect not game.type_in(["say zib"]).contains("always type")
+}
+
 // Whole games, played by owners who go only by what a player could see.
 type Owner = careful | kitchen_only | always_lures | treats_everything
 
