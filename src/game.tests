@@ -147,6 +147,72 @@ test "choosing a command as a word brings one warning" {
   expect not game.type_in(["say zib"]).contains("always type")
 }
 
+// A player who types anything. A turn comes with its outing and its treat, so that games get far.
+type Move = turn(Place, Action?, Bool, Bool) | other(Keyword) | rest_for(u8) | noise(Text)
+
+table Keyword | line: Str {
+  blank       | ""
+  treat       | "t"
+  pouch       | "pouch"
+  pocket      | "pocket"
+  home        | "home"
+  diary       | "diary"
+  trainer     | "trainer"
+  beliefs     | "beliefs"
+  ask         | "ask garden squirrel hat lure sit"
+  help        | "help"
+}
+
+fn Move.lines(self, word: Str) -> List<Text> {
+  match self {
+    :turn(place, lure, speaks, treats) => {
+      spoken = if speaks { word } else { "" }
+      signal: Text = if lure is some(trick) {
+        "lure {trick.name} {spoken}"
+      } else if speaks {
+        "say {word}"
+      } else {
+        "wait"
+      }
+
+      ["go {place.name}", signal, if treats { "treat" } else { "help" }]
+    }
+    :other(keyword) => [keyword.line]
+    :rest_for(weeks) => List.filled(Int(weeks) % 13, "rest")
+    :noise(text) => [text]
+  }
+}
+
+test "whatever is typed, the puppy learns only when the game says that it ate a treat" (
+  seed: u16,
+  moves: List<Move>,
+) {
+  var game = Game(seed)
+  game.type_in(["Pip"])
+  for line in moves.flat_map(move => move.lines("zib")) {
+    before = copy game.mind
+    ate = game.type_in([line]).contains("Fresh in its mind")
+    expect (game.mind.links != before.links) == ate
+    expect game.mind.treats_eaten == before.treats_eaten + if ate { 1 } else { 0 }
+    expect game.treats_left() >= 0
+  }
+}
+
+test "a real command word works no better than an invented one" (seed: u16, moves: List<Move>) {
+  var invented = Game(seed), real = Game(seed)
+  invented.type_in(["Pip"])
+  real.type_in(["Pip"])
+  for move in moves {
+    // Noise could name one of the two words itself.
+    if move is :noise(_) { continue }
+    for line in move.lines("zib") { invented.type_in([line]) }
+    for line in move.lines("sit") { real.type_in([line]) }
+    expect real.mind.recent.map(memory => memory.action)
+      == invented.mind.recent.map(memory => memory.action)
+    expect real.mind.links.values() == invented.mind.links.values()
+  }
+}
+
 // Whole games, played by owners who go only by what a player could see.
 type Owner = careful | kitchen_only | always_lures | treats_everything
 

@@ -12,3 +12,20 @@ expect_text 'Fresh in its mind'
 
 "$PROGRAM" --help > out
 expect_text usage
+
+# The longest game: every turn is taken, each with a new word of 2,000 letters, and every treat is given.
+long=$(printf '%2000s' '' | tr ' ' z)
+{
+  echo Pip
+  for outing in $(seq 24); do
+    echo 'go kitchen'
+    for turn in $(seq 8); do printf 'say %s\ntreat\n' "$long$outing-$turn"; done
+    echo home
+  done
+  for stage in $(seq 8); do echo wait; done
+  printf 'trainer\nbeliefs\nask kitchen\ndiary\n'
+} > in
+"$PROGRAM" --seed 1 < in > out
+expect_text 'of 8 right.'
+expect_text 'Diary, the big walk'
+test "$(grep -c '^Pip \(can.t believe\|crunches\|takes the treat\)' out)" = 120
