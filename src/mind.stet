@@ -1,5 +1,5 @@
 // The puppy's mind: links from cues to actions, which are all that its choices depend on.
-import ./world { Action, Cue, Place, Sight }
+import ./world { Action, Cue, Place, Scene, Sight }
 
 // The urge that a puppy has to do anything at all, for no reason.
 pub const whim = 100
@@ -62,6 +62,15 @@ pub fn Mind.urge(self, noticed: Set<Cue>, action: Action) -> Int {
   claim result >= whim
 
   whim + noticed.keys().sum(cue => @strength(Link { cue, action }))
+}
+
+// Saying an untrained word is the same as saying nothing.
+pub proof fn untrained_word_does_nothing(mind: Mind, scene: Scene, word: Text, action: Action) {
+  require scene.word is none
+  require mind.strength(Link { cue: :word(word), action }) == 0
+  require mind.strength(Link { cue: :word_in(word, scene.place), action }) == 0
+
+  claim mind.urge(Scene { ..scene, word }.cues(), action) == mind.urge(scene.cues(), action)
 }
 
 // A choice is a raffle, in which each action holds some tickets. Cubing the urge makes a clear

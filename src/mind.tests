@@ -1,5 +1,3 @@
-import ./world { Scene }
-
 fn favorite(mind: Mind, scene: Scene) -> Action? {
   Action.all.max_by(action => mind.urge(scene.cues(), action))
 }
