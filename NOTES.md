@@ -13,3 +13,29 @@
 5. I can't give more treats than I've been given, and a line that the game refuses costs me nothing.
 6. The diary tells what really happened.
 7. After twelve weeks comes the walk, and how it goes depends on how I trained.
+
+## Other rules
+**Choosing**
+- The puppy's urge for each of its nine actions is a whim of 100, plus the strength of the link to it from each cue that's noticed. Its odds go by the cube of the urge.
+- It's born with links from each distraction to one piece of mischief (700 to 1,000), from each lure to its trick (600), and from each place to sniffing (100, or 300 in the park).
+- It always notices you, the place, a distraction, a lure and the pouch. It notices what else you wear or carry two times in three.
+- With a distraction in view, it misses a word 22% of the time in week 1, falling to never in week 12 and on the walk. The game says when it does.
+- A word that's heard is two cues: the word anywhere, and the word in that place.
+
+**Learning**
+- A treat credits the last three actions, by 5, 2 and 1. It doesn't reach back past another treat or into another outing, and a second treat for the same action is refused.
+- A link gains credit × surprise × salience. Salience is 6 for a word in its place, 3 for a lure or the pouch, 2 for a word anywhere, a place or another belonging, and 1 for you or a distraction.
+- Surprise is 1 to 10, and is the same for the whole treat. It's (1,200 − the latest action's lead over its strongest rival) ÷ 120.
+- Each link that earns no credit, from a cue noticed with the latest action, loses a sixth, rounded up.
+- One treat in four from the pocket comes late. The puppy does something else first, which takes no turn and gets the most credit.
+
+**The weeks**
+- A week has two outings of eight turns. Leftover treats are kept. A lure needs a treat in stock, but doesn't use it up.
+- The kitchen and lounge are open from week 1, the garden from 2, the street from 4, the field from 6 and the cafe from 8. Nobody trains in the park.
+- The trainer comes at the start of each even week, and leaves at its first outing. She also stays after the walk.
+- The walk has eight stages, with one try each, and no treats, lures, pouch or other belongings. Enter does nothing there, so that a stage isn't lost by accident.
+
+**Typing**
+- A word is anything without spaces. Case doesn't count, and nor do quotes or `! ? . ,` at its ends.
+- A word that has been said on an outing can be typed alone, unless it's also a command.
+- The game ends with exit code 0 on `quit` or at the end of input, 1 if input can't be read, and 2 for a bad option.
