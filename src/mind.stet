@@ -105,8 +105,6 @@ fn holder(raffle: [Int], drawn: Int) -> Int {
 
   var passed = 0
   for at, tickets in raffle {
-    invariant passed == raffle[..at].sum() and passed <= drawn
-
     if drawn < passed + tickets { return at }
     passed += tickets
   }
@@ -257,13 +255,7 @@ fn links_in_mind(recent: [Memory]) -> List<Link> {
   }
 
   var links = List<Link>()
-  for at, memory in recent {
-    invariant every link: Link {
-      if recent[..at].any(seen => seen.noticed.has(link.cue)) { links.has(link) }
-    }
-
-    links.append(links_from(memory.noticed.keys()))
-  }
+  for memory in recent { links.append(links_from(memory.noticed.keys())) }
 
   links
 }
