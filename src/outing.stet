@@ -81,11 +81,21 @@ fn Outing.backdrop(self, has_pouch: Bool) -> Scene {
   Scene { place: @place, details: if has_pouch { [:pouch, @quirk] } else { [@quirk] } }
 }
 
+// A puppy notices nothing that wasn't there.
+spec fn is_part_of(noticed: Scene, scene: Scene) -> Bool {
+  noticed.place == scene.place
+    and noticed.sight == scene.sight
+    and noticed.lure == scene.lure
+    and (noticed.word is none or noticed.word == scene.word)
+    and every detail in noticed.details { scene.details.has(detail) }
+}
+
 // The one way that a puppy acts: it notices some of the scene, chooses, and remembers both.
 pub fn respond(scene: Scene, week: Int, edit mind: Mind, edit rng: Rng) -> Event {
   claim identical(mind.links, old mind.links) and mind.treats_eaten == old mind.treats_eaten
   claim mind.recent.size > 0 and mind.recent[0].action == result.action
   claim mind.recent[0].noticed == result.noticed.cues()
+  claim result.scene == scene and is_part_of(result.noticed, scene)
 
   noticed = notice(scene, week, edit rng)
   cues = noticed.cues()
@@ -96,10 +106,7 @@ pub fn respond(scene: Scene, week: Int, edit mind: Mind, edit rng: Rng) -> Event
 
 // A puppy never overlooks the place, a distraction or anything to do with food.
 fn notice(scene: Scene, week: Int, edit rng: Rng) -> Scene {
-  // It notices nothing that wasn't there.
-  claim result.place == scene.place and result.sight == scene.sight and result.lure == scene.lure
-  claim result.word is none or result.word == scene.word
-  claim every detail in result.details { scene.details.has(detail) }
+  claim is_part_of(result, scene)
 
   is_distracted = scene.sight is not none and rng.below(50) < attentive_week - week
   sees_quirk = rng.below(3) > 0
