@@ -97,6 +97,20 @@ pub fn respond(scene: Scene, week: Int, edit mind: Mind, edit rng: Rng) -> Event
   claim mind.recent[0].noticed == result.noticed.cues()
   claim result.scene == scene and is_part_of(result.noticed, scene)
 
+  // What it does is the winner of one raffle, which is held for just the cues that it noticed.
+  claim Mind.choose.calls.size == 1
+  claim last Mind.choose(_, cues, _) returned action
+    and action == result.action
+    and identical(cues, result.noticed.cues())
+
+  // The ticket is drawn from the whole of that raffle, as the trainer's odds suppose.
+  claim before Mind.choose(chooser, cues, drawn) {
+    identical(chooser.links, old mind.links)
+      and last Rng.below(_, total) returned ticket
+      and ticket == drawn
+      and total == chooser.raffle(cues).sum()
+  }
+
   noticed = notice(scene, week, edit rng)
   cues = noticed.cues()
   action = mind.choose(cues, rng.below(mind.raffle(cues).sum()))

@@ -92,12 +92,25 @@ pub data Scene {
   lure: Action? = none,
 }
 
+// Says whether a cue is really there to be noticed.
+pub spec fn Scene.offers(self, cue: Cue) -> Bool {
+  match cue {
+    :you => true
+    :place(place) => place == @place
+    :sight(sight) => @sight == sight
+    :detail(detail) => @details.has(detail)
+    :lure(trick) => @lure == trick
+    :word(word) => @word == word
+    :word_in(word, place) => @word == word and place == @place
+  }
+}
+
 pub fn Scene.cues(self) -> Set<Cue> {
   var cues = Set<Cue>()
   cues.add(:you)
   cues.add(:place(@place))
   if @sight is some(sight) { cues.add(:sight(sight)) }
-  for detail in @details { cues.add(:detail(detail)) }
+  cues.extend(@details.map(detail => Cue.detail(detail)))
   if @lure is some(trick) { cues.add(:lure(trick)) }
   if @word is some(word) {
     cues.add(:word(word))
@@ -105,6 +118,11 @@ pub fn Scene.cues(self) -> Set<Cue> {
   }
 
   cues
+}
+
+// A scene's cues are all that it offers, and nothing else.
+pub proof fn cues_are_what_is_there(scene: Scene, cue: Cue) {
+  claim scene.cues().has(cue) == scene.offers(cue)
 }
 
 expect Scene { place: :garden, sight: :squirrel, word: "zib" }.cues().map(cue => cue.label()) == [
