@@ -81,12 +81,14 @@ fn Outing.backdrop(self, has_pouch: Bool) -> Scene {
   Scene { place: @place, details: if has_pouch { [:pouch, @quirk] } else { [@quirk] } }
 }
 
-// A puppy notices nothing that wasn't there.
-spec fn is_part_of(noticed: Scene, scene: Scene) -> Bool {
+// A puppy notices nothing that wasn't there. It can only miss a belonging other than the pouch, or
+// a word when there's a distraction.
+pub spec fn is_part_of(noticed: Scene, scene: Scene) -> Bool {
   noticed.place == scene.place
     and noticed.sight == scene.sight
     and noticed.lure == scene.lure
-    and (noticed.word is none or noticed.word == scene.word)
+    and (noticed.word == scene.word or (noticed.word is none and scene.sight is not none))
+    and noticed.details.has(:pouch) == scene.details.has(:pouch)
     and every detail in noticed.details { scene.details.has(detail) }
 }
 
@@ -96,6 +98,7 @@ pub fn respond(scene: Scene, week: Int, edit mind: Mind, edit rng: Rng) -> Event
   claim mind.recent.size > 0 and mind.recent[0].action == result.action
   claim mind.recent[0].noticed == result.noticed.cues()
   claim result.scene == scene and is_part_of(result.noticed, scene)
+  claim if week >= 12 { result.noticed.word == scene.word }
 
   // What it does is the winner of one raffle, which is held for just the cues that it noticed.
   claim Mind.choose.calls.size == 1
@@ -121,6 +124,7 @@ pub fn respond(scene: Scene, week: Int, edit mind: Mind, edit rng: Rng) -> Event
 // A puppy never overlooks the place, a distraction or anything to do with food.
 fn notice(scene: Scene, week: Int, edit rng: Rng) -> Scene {
   claim is_part_of(result, scene)
+  claim if week >= 12 { result.word == scene.word }
 
   is_distracted = scene.sight is not none and rng.below(50) < attentive_week - week
   sees_quirk = rng.below(3) > 0

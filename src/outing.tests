@@ -78,3 +78,57 @@ test "only a treat from a pocket comes late, and then it pays for the next thing
 
   expect if has_pouch { late == 0 } else { 15 < late < 35 }
 }
+
+// The tests of chances count over 10,000 tries, and allow 1.5 points either way, which is at least
+// three standard deviations.
+fn is_about(percent: Int, count: Int) -> Bool { (count - 100 * percent).abs() <= 150 }
+
+test "it sees the day's belonging two times in three, and the pouch every time" {
+  quirk = each(Detail.hat, Detail.boots, Detail.keys, Detail.coffee)
+  sight: Sight? = each(none, :dog)
+  scene = Scene { place: :garden, sight, details: [:pouch, quirk] }
+  week = each(1, 12)
+  var rng = random.new(1), seen = 0
+  for _ in 0..10_000 {
+    details = notice(scene, week, edit rng).details
+    expect details == [:pouch] or details == [:pouch, quirk]
+    if details.has(quirk) { seen += 1 }
+  }
+
+  expect is_about(67, seen)
+}
+
+test "a distracted puppy misses fewer words each week" {
+  (week, percent) = each((1, 22), (4, 16), (8, 8), (11, 2))
+  scene = Scene { place: :garden, sight: :squirrel, word: "zib" }
+  var rng = random.new(1), missed = 0
+  for _ in 0..10_000 {
+    if notice(scene, week, edit rng).word is none { missed += 1 }
+  }
+
+  expect is_about(percent, missed)
+}
+
+test "each place has its own distractions, and later places have more of them" {
+  (place, percent, sights) = each(
+    (Place.kitchen, 15, "food"),
+    (Place.lounge, 25, "food child"),
+    (Place.garden, 35, "child squirrel"),
+    (Place.street, 50, "jogger dog bike"),
+    (Place.field, 55, "squirrel jogger dog"),
+    (Place.cafe, 65, "food child dog bike"),
+  )
+  var rng = random.new(1), met = List<Sight>()
+  for _ in 0..10_000 {
+    if next_sight(place, edit rng) is some(sight) { met.push(sight) }
+  }
+
+  expect is_about(percent, met.size)
+  expect Sight.all.filter(sight => met.has(sight)).map(sight => sight.name).join(" ") == sights
+}
+
+test "the day's belonging can be anything but the pouch" {
+  var rng = random.new(1), quirks = Set<Detail>()
+  for _ in 0..100 { quirks.add(Outing(1, :kitchen, edit rng).quirk) }
+  expect quirks == Set.of([Detail.hat, :boots, :keys, :coffee])
+}
