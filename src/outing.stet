@@ -22,8 +22,24 @@ pub type Outing {
   pub readonly turns_taken: Size = 0,
   pub readonly events: List<Event> = [],
 }
+  claim @quirk != :pouch
+  claim every event in @events { is_part_of(event.noticed, event.scene) }
+  claim every method {
+    @week == old @week and @place == old @place and @quirk == old @quirk
+  }
+
+// The scene is in the outing's place, with the day's belonging, and with the pouch only if it's
+// worn.
+pub spec fn Outing.is_setting_of(self, scene: Scene, has_pouch: Bool) -> Bool {
+  scene.place == @place and every detail: Detail {
+    scene.details.has(detail) == if detail == :pouch { has_pouch } else { detail == @quirk }
+  }
+}
 
 pub fn Outing.new(week: Int, place: Place, edit rng: Rng) -> Outing {
+  claim result.week == week and result.place == place
+  claim result.events.is_empty() and result.turns_taken == 0
+
   quirk = rng.choice(Detail.all.filter(detail => detail != :pouch)) else panic("there are details")
   Outing { week, place, quirk, coming: next_sight(place, edit rng) }
 }
@@ -42,6 +58,15 @@ pub fn Outing.take_turn(
 ) -> Event {
   require not @is_over()
 
+  // The scene has what the player saw coming and what they did, and nothing else.
+  claim @is_setting_of(result.scene, has_pouch)
+  claim result.scene.sight == old @coming
+  claim result.scene.word == signal.word and result.scene.lure == signal.lure
+
+  claim @events == old @events + [result] and not result.was_treated
+  claim @turns_taken == old @turns_taken + 1
+  claim identical(mind.links, old mind.links) and mind.treats_eaten == old mind.treats_eaten
+
   scene = Scene { ..@backdrop(has_pouch), sight: @coming, word: signal.word, lure: signal.lure }
   event = respond(scene, @week, edit mind, edit rng)
   @events.push(event)
@@ -55,6 +80,26 @@ pub fn Outing.take_turn(
 pub fn Outing.treat(edit self, has_pouch: Bool, edit mind: Mind, edit rng: Rng) -> Treat {
   require not mind.recent.is_empty(), not @events.is_empty()
   claim mind.treats_eaten == old mind.treats_eaten + 1
+
+  // Only a treat from the pocket is late, and while it's being found there's no pouch or signal.
+  claim if result.meanwhile is some(late) {
+    not has_pouch
+      and @is_setting_of(late.scene, has_pouch: false)
+      and late.scene.word is none
+      and late.scene.lure is none
+      and late.scene.sight is none
+  }
+
+  // The treat is recorded against the last thing that the puppy did, and takes no turn.
+  claim @events
+    == if result.meanwhile is some(late) {
+      old @events + [Event { ..late, was_treated: true }]
+    } else {
+      last = (old @events).size - 1
+      (old @events).with_item_at(last, Event { ..(old @events)[last], was_treated: true })
+    }
+
+  claim @turns_taken == old @turns_taken and @coming == old @coming
 
   var meanwhile: Event? = none
   if not has_pouch and rng.below(4) == 0 {
@@ -97,7 +142,7 @@ pub fn respond(scene: Scene, week: Int, edit mind: Mind, edit rng: Rng) -> Event
   claim identical(mind.links, old mind.links) and mind.treats_eaten == old mind.treats_eaten
   claim mind.recent.size > 0 and mind.recent[0].action == result.action
   claim mind.recent[0].noticed == result.noticed.cues()
-  claim result.scene == scene and is_part_of(result.noticed, scene)
+  claim result.scene == scene and is_part_of(result.noticed, scene) and not result.was_treated
   claim if week >= 12 { result.noticed.word == scene.word }
 
   // What it does is the winner of one raffle, which is held for just the cues that it noticed.

@@ -51,12 +51,22 @@ table mishap(stage: Stage) -> Str {
 
 // `events` has what the puppy did at each stage so far.
 pub type Walk { pub readonly events: List<Event> = [] }
+  // Each stage has the park, its own distraction and the player's word, and nothing else.
+  claim @events.size <= Stage.all.size
+  claim every at, event in @events {
+    event.scene == Scene { place: :park, sight: Stage.all[at].sight, word: event.scene.word }
+      and event.noticed == event.scene
+      and not event.was_treated
+  }
 
 pub fn Walk.new() -> Walk { Walk {} }
 
 pub fn Walk.next_stage(self) -> Stage? { Stage.all.get(@events.size) }
 
 pub fn Walk.step(edit self, word: Text?, edit mind: Mind, edit rng: Rng) -> Event {
+  claim @events == old @events + [result] and result.scene.word == word
+  claim identical(mind.links, old mind.links) and mind.treats_eaten == old mind.treats_eaten
+
   stage = @next_stage() else panic("the walk is over")
   event =
     outing.respond(Scene { place: :park, sight: stage.sight, word }, last_week, edit mind, edit rng)
@@ -74,7 +84,12 @@ pub fn Walk.mistakes(self) -> List<(Stage, Event)> {
   mistakes
 }
 
-pub fn Walk.score(self) -> Int { @events.size - @mistakes().size }
+pub fn Walk.score(self) -> Int {
+  claim result
+    == range_list(0, @events.size).count(at => @events[at].action == Stage.all[at].wanted)
+
+  @events.size - @mistakes().size
+}
 
 pub fn Stage.prompt(self, name: Str) -> Text {
   "[{Int(self) + 1} of {Stage.all.size}] {challenge(self)} You need {name} to {@wanted.verb}."
