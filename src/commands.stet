@@ -29,6 +29,8 @@ pub fn refusal(message: Str) -> Refusal { Refusal { message } }
 // A word in `known_words` can be said by itself, unless it's also a command. A new word needs
 // "say", so that a typing slip doesn't cost a turn.
 pub fn parse(line: Str, known_words: [Text]) -> Command {
+  claim if succeeds { result is not :name(_) }
+
   words = split(line)
   match words.map(word => word[..]) {
     [] => :blank

@@ -4,7 +4,7 @@ import ./calendar { Calendar, Week, last_week, treats_per_week }
 import ./commands { Command, Refusal, refusal }
 import ./diary { Diary }
 import ./help
-import ./mind { Mind }
+import ./mind { Link, Mind }
 import ./outing { Outing, Signal, turns_per_outing }
 import ./story
 import ./trainer
@@ -26,12 +26,28 @@ pub type Game {
 }
   // The puppy never eats more treats than the weeks have brought.
   claim @mind.treats_eaten <= @calendar.week * 10
+  // A treat can't reach back into another outing, and the walk comes after the twelfth week.
+  claim match @phase {
+    :naming | :home => @mind.recent.is_empty()
+    :out(outing) => outing.is_fresh_in(@mind) and outing.week == @calendar.week
+    :walking(walk) => @calendar.week == 12 and walk.events.size < 8
+    :finished(walk) => @calendar.week == 12 and walk.events.size == 8
+  }
 
 pub fn Game.new(seed: Int) -> Game { Game { rng: random.new(seed), mind: Mind() } }
 
 fn Game.treats_left(self) -> Int { @calendar.treats_supplied() - @mind.treats_eaten }
 
 pub fn Game.play(edit self, line: Str) -> List<Text> {
+  // Whatever is typed, a belief changes only with a treat, and only if its cue was just noticed.
+  claim every link: Link {
+    if @mind.strength(link) != (old @mind).strength(link) {
+      @mind.treats_eaten == old @mind.treats_eaten + 1
+        and @phase is :out(outing)
+        and outing.has_just_shown(link.cue)
+    }
+  }
+
   @answer(line) catch Refusal(refused) { [refused.message] }
 }
 
@@ -46,6 +62,7 @@ fn Game.answer(edit self, line: Str) -> List<Text> {
 }
 
 fn Game.obey(edit self, command: Command) -> List<Text> {
+  proved require command is not :name(_) or @phase is :naming
   claim if fails { identical(self, old self) }
 
   // Only a treat teaches.
@@ -116,6 +133,8 @@ fn Game.outing_prompt(self, outing: Outing) -> Text {
 }
 
 fn Game.meet(edit self, name: Text?) -> List<Text> {
+  proved require @phase is :naming
+
   if name is some(chosen) { @name = chosen }
   @phase = :home
   help.first_advice(@name)
@@ -154,6 +173,15 @@ fn Game.go(edit self, place: Place) -> List<Text> {
 }
 
 fn Game.take_turn(edit self, signal: Signal) -> List<Text> {
+  // The puppy meets the signal that was given, and the pouch only if it's being worn.
+  claim if succeeds {
+    @phase is :out(outing)
+      and outing.events.last() is some(event)
+      and outing.is_setting_of(event.scene, @has_pouch)
+      and event.scene.word == signal.word
+      and event.scene.lure == signal.lure
+  }
+
   has_treats = @treats_left() > 0
   :out(outing) = edit @phase else fail refusal("You aren't on an outing.")
   if outing.is_over() {
@@ -175,6 +203,13 @@ fn Game.take_turn(edit self, signal: Signal) -> List<Text> {
 }
 
 fn Game.treat(edit self) -> List<Text> {
+  // On an outing, a treat that's in stock can always be given for something new.
+  claim succeeds
+    == (old @phase is :out(_)
+      and old @mind.treats_eaten < @calendar.week * 10
+      and not (old @mind).recent.is_empty())
+  claim before Outing.treat(_, has_pouch, _, _) { has_pouch == old @has_pouch }
+
   has_treats = @treats_left() > 0
   :out(outing) = edit @phase else fail refusal("Treats are for outings.")
   if not has_treats { fail refusal("You're out of treats.") }
@@ -213,6 +248,8 @@ fn Game.rest(edit self) -> List<Text> {
 }
 
 fn Game.end_week(edit self) -> List<Text> {
+  proved require @phase is :home
+
   if @calendar.week == last_week { return @start_walk() }
 
   @calendar.next_week()
@@ -244,6 +281,8 @@ fn Game.consult(self, question: fn() -> List<Text>) -> List<Text> {
 }
 
 fn Game.start_walk(edit self) -> List<Text> {
+  proved require @calendar.week == last_week
+
   @phase = :walking(Walk())
   words = if @words.is_empty() { "none" } else { story.listed(@words) }
   [

@@ -1,7 +1,7 @@
 // One outing: what turns up, what the puppy notices of it, and what it does.
 import random { Rng }
-import ./mind { Memory, Mind }
-import ./world { Action, Detail, Place, Scene, Sight }
+import ./mind { Link, Memory, Mind }
+import ./world { Action, Cue, Detail, Place, Scene, Sight }
 
 pub const turns_per_outing = 8
 
@@ -36,6 +36,21 @@ pub spec fn Outing.is_setting_of(self, scene: Scene, has_pouch: Bool) -> Bool {
   }
 }
 
+// The puppy's recent memories are this outing's latest events, and none of those has had a treat.
+pub spec fn Outing.is_fresh_in(self, mind: Mind) -> Bool {
+  mind.recent.size <= @events.size and every age, memory in mind.recent {
+    event = @events[@events.size - 1 - age]
+    not event.was_treated
+      and memory.action == event.action
+      and every cue: Cue { memory.noticed.has(cue) == event.noticed.offers(cue) }
+  }
+}
+
+// The cue was there during one of the last three events, and the puppy noticed it.
+pub spec fn Outing.has_just_shown(self, cue: Cue) -> Bool {
+  any event in @events.last_items(3) { event.scene.offers(cue) and event.noticed.offers(cue) }
+}
+
 pub fn Outing.new(week: Int, place: Place, edit rng: Rng) -> Outing {
   claim result.week == week and result.place == place
   claim result.events.is_empty() and result.turns_taken == 0
@@ -65,6 +80,7 @@ pub fn Outing.take_turn(
 
   claim @events == old @events + [result] and not result.was_treated
   claim @turns_taken == old @turns_taken + 1
+  claim if (old self).is_fresh_in(old mind) { @is_fresh_in(mind) }
   claim identical(mind.links, old mind.links) and mind.treats_eaten == old mind.treats_eaten
 
   scene = Scene { ..@backdrop(has_pouch), sight: @coming, word: signal.word, lure: signal.lure }
@@ -79,7 +95,13 @@ pub fn Outing.take_turn(
 // in the meantime, which is what gets most of the credit.
 pub fn Outing.treat(edit self, has_pouch: Bool, edit mind: Mind, edit rng: Rng) -> Treat {
   require not mind.recent.is_empty(), not @events.is_empty()
-  claim mind.treats_eaten == old mind.treats_eaten + 1
+  proved require @is_fresh_in(mind)
+  claim mind.treats_eaten == old mind.treats_eaten + 1 and mind.recent.is_empty()
+
+  // It learns only about what was really there, and was noticed, just before the treat.
+  claim every link: Link {
+    if mind.strength(link) != (old mind).strength(link) { @has_just_shown(link.cue) }
+  }
 
   // Only a treat from the pocket is late, and while it's being found there's no pouch or signal.
   claim if result.meanwhile is some(late) {
@@ -142,6 +164,11 @@ pub fn respond(scene: Scene, week: Int, edit mind: Mind, edit rng: Rng) -> Event
   claim identical(mind.links, old mind.links) and mind.treats_eaten == old mind.treats_eaten
   claim mind.recent.size > 0 and mind.recent[0].action == result.action
   claim mind.recent[0].noticed == result.noticed.cues()
+  claim every cue: Cue {
+    mind.recent[0].noticed.has(cue) == result.noticed.offers(cue)
+  }
+
+  claim identical(mind.recent[1..], (old mind.recent).first_items(2))
   claim result.scene == scene and is_part_of(result.noticed, scene) and not result.was_treated
   claim if week >= 12 { result.noticed.word == scene.word }
 
