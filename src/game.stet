@@ -9,7 +9,7 @@ import ./outing { Outing, Signal, turns_per_outing }
 import ./story
 import ./trainer
 import ./walk { Walk }
-import ./world { Place }
+import ./world { Cue, Place }
 
 type Phase = naming | home | out(Outing) | walking(Walk) | finished(Walk)
 
@@ -33,6 +33,20 @@ pub type Game {
     :walking(walk) => @calendar.week == 12 and walk.events.size < 8
     :finished(walk) => @calendar.week == 12 and walk.events.size == 8
   }
+  // A word means nothing unless it has been said on an outing. So the trainer, who reports on
+  // `words`, leaves out none that has a meaning.
+  claim every link: Link {
+    if @mind.strength(link) > 0 { uses_only(@words, link.cue) }
+  }
+  claim if @phase is :out(outing) {
+    every event in outing.events {
+      if event.scene.word is some(word) { @words.has(word) }
+    }
+  }
+
+spec fn uses_only(words: [Text], cue: Cue) -> Bool {
+  if cue is :word(word) | :word_in(word, _) { words.has(word) } else { true }
+}
 
 pub fn Game.new(seed: Int) -> Game { Game { rng: random.new(seed), mind: Mind() } }
 

@@ -73,6 +73,22 @@ pub proof fn untrained_word_does_nothing(mind: Mind, scene: Scene, word: Text, a
   claim mind.urge(Scene { ..scene, word }.cues(), action) == mind.urge(scene.cues(), action)
 }
 
+// So it leaves the odds of every action as they were.
+pub proof fn untrained_word_leaves_the_odds(mind: Mind, scene: Scene, word: Text) {
+  require scene.word is none
+  require every action: Action {
+    mind.strength(Link { cue: :word(word), action }) == 0
+      and mind.strength(Link { cue: :word_in(word, scene.place), action }) == 0
+  }
+
+  claim mind.raffle(Scene { ..scene, word }.cues()) == mind.raffle(scene.cues())
+  prove every action: Action {
+    mind.urge(Scene { ..scene, word }.cues(), action) == mind.urge(scene.cues(), action)
+  } by {
+    untrained_word_does_nothing(mind, scene, word, action)
+  }
+}
+
 // A choice is a raffle, in which each action holds some tickets. Cubing the urge makes a clear
 // favorite nearly certain, and leaves a close call open.
 pub fn Mind.tickets(self, noticed: Set<Cue>, action: Action) -> Int {
