@@ -1,3 +1,5 @@
+import ./model { Model, strengths_in }
+import ./outing { Event }
 import ./walk { Stage }
 import ./world { Action }
 
@@ -210,6 +212,33 @@ test "a real command word works no better than an invented one" (seed: u16, move
     expect real.mind.recent.map(memory => memory.action)
       == invented.mind.recent.map(memory => memory.action)
     expect real.mind.links.values() == invented.mind.links.values()
+  }
+}
+
+test "whatever is typed, the puppy learns what the plain model would from the same events" (
+  seed: u16,
+  moves: List<Move>,
+) {
+  var game = Game(seed), model = Model(), unpaid = List<Event>(), seen = 0
+  game.type_in(["Pip"])
+  for line in moves.flat_map(move => move.lines("zib")) {
+    told = game.type_in([line])
+    if game.phase is :out(outing) {
+      unpaid.extend(outing.events[seen..])
+      seen = outing.events.size
+    } else {
+      unpaid.clear()
+      seen = 0
+    }
+
+    if told.contains("Fresh in its mind") {
+      credited = unpaid.last_items(3).reversed().map(event => event.action.doing)
+      expect told.contains("Fresh in its mind: {credited.join(", and before that ")}.")
+      model.treat(unpaid)
+      unpaid.clear()
+    }
+
+    expect strengths_in(game.mind) == model.strengths
   }
 }
 

@@ -1,3 +1,5 @@
+import ./model { Lessons, Setting, strengths_in, taught }
+
 fn favorite(mind: Mind, scene: Scene) -> Action? {
   Action.all.max_by(action => mind.urge(scene.cues(), action))
 }
@@ -88,4 +90,23 @@ test "a treat never makes the rewarded action less likely" (
   mind.did(action, scene)
   mind.reward()
   expect mind.percent(action, scene) >= before
+}
+
+test "it learns and wants just what the plain model does" (lessons: Lessons, setting: Setting) {
+  (mind, model) = taught(lessons)
+  expect strengths_in(mind) == model.strengths
+  expect mind.raffle(setting.scene().cues())
+    == Action.all.map(action => model.urge(setting.scene(), action).pow(3))
+}
+
+test "the surer it gets, the less a treat teaches, but each one teaches something" {
+  var mind = Mind(), surprises = List<Int>()
+  for _ in 0..10 {
+    mind.did(:sit, Scene { place: :kitchen, word: "zib" })
+    surprises.push(mind.surprise())
+    mind.reward()
+  }
+
+  // Each point of surprise adds 55 to the urge to sit, while sniffing fades from 200 to 183 to 169.
+  expect surprises == [10, 6, 3, 1, 1, 1, 1, 1, 1, 1]
 }

@@ -36,14 +36,17 @@ pub spec fn Outing.is_setting_of(self, scene: Scene, has_pouch: Bool) -> Bool {
   }
 }
 
-// The puppy's recent memories are this outing's latest events, and none of those has had a treat.
+// The puppy's recent memories are this outing's last three events, or all since its last treat.
 pub spec fn Outing.is_fresh_in(self, mind: Mind) -> Bool {
-  mind.recent.size <= @events.size and every age, memory in mind.recent {
-    event = @events[@events.size - 1 - age]
-    not event.was_treated
-      and memory.action == event.action
-      and every cue: Cue { memory.noticed.has(cue) == event.noticed.offers(cue) }
-  }
+  older = @events.size - mind.recent.size
+  older >= 0
+    and (mind.recent.size == 3 or older == 0 or @events[older - 1].was_treated)
+    and every age, memory in mind.recent {
+      event = @events[@events.size - 1 - age]
+      not event.was_treated
+        and memory.action == event.action
+        and every cue: Cue { memory.noticed.has(cue) == event.noticed.offers(cue) }
+    }
 }
 
 // The cue was there during one of the last three events, and the puppy noticed it.
@@ -136,8 +139,16 @@ pub fn Outing.treat(edit self, has_pouch: Bool, edit mind: Mind, edit rng: Rng) 
     surprise: mind.surprise(),
   }
 
-  mind.reward()
   @events[@events.size - 1].was_treated = true
+
+  // Each memory is of one of the last three events. Saying so makes the proof quick.
+  prove every memory in mind.recent {
+    every cue: Cue {
+      if memory.noticed.has(cue) { @has_just_shown(cue) }
+    }
+  }
+
+  mind.reward()
   treat
 }
 
