@@ -16,6 +16,9 @@ pub fn beliefs(mind: Mind) -> List<Belief> {
     if mind.strength(link) > 0 { result.any(belief => belief.link == link) }
   }
 
+  // The trainer takes the first that she finds to be the strongest.
+  claim every at in 1..result.size { result[at - 1].strength >= result[at].strength }
+
   mind.links.keys()
     .map(link => Belief { link, strength: mind.strength(link) })
     .filter(belief => belief.strength > 0)

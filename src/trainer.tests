@@ -1,4 +1,6 @@
 import ./mind { Memory }
+import ./model { Lessons, Model, Setting, Word, saliences, taught }
+import ./world { Cue, Place }
 
 // This puppy barked, then sat for "zib" in the kitchen, and got one treat.
 fn pupil() -> Mind {
@@ -66,4 +68,173 @@ test "a bad habit is ranked by what was taught, and not by what was inborn" {
     "  another dog -> bark (820), from 800 at birth",
     "  having you around -> bark (20)",
   ]
+}
+
+fn Mind.pay_for(edit self, action: Action, scene: Scene) {
+  @remember(Memory { noticed: scene.cues(), action })
+  @reward()
+}
+
+// Every treat here is a full surprise, so it adds 100 to the word anywhere and 300 in its place.
+test "a word that was taught in two places, for two actions, is reported by its strongest ties" {
+  var mind = Mind()
+  mind.pay_for(:down, Scene { place: :garden, word: "zib" })
+  mind.pay_for(:come, Scene { place: :garden, word: "zib" })
+  mind.pay_for(:sit, Scene { place: :kitchen, word: "zib", sight: :squirrel })
+  mind.pay_for(:sit, Scene { place: :kitchen, word: "zib", sight: :squirrel })
+  expect report("Pip", mind, ["zib"])[2..6] == [
+    "  \"zib\" means sit (200), come (69) and 1 other thing.",
+    "    Said in the kitchen, it also means sit (600).",
+    "    Pip thinks that sitting is something that pays in the kitchen.",
+    "    Odds that it will sit: 99% in the kitchen, 43% in the park, 18% there with a squirrel.",
+  ]
+}
+
+fn odds(model: Model, noticed: Scene, action: Action) -> Text {
+  percent = model.percent(noticed, action)
+  if percent < 1 { "under 1%" } else if percent > 99 { "over 99%" } else { "{percent}%" }
+}
+
+// Where two strengths tie, she may name either.
+test "what she says of a word is what the plain model believes" (lessons: Lessons, said: Word) {
+  (mind, model) = taught(lessons)
+  word: Text = said.name
+  lines = report("Pip", mind, [word])[2..]
+  ranked = Action.all.map(action => model.strength(:word(word), action)).sorted().reversed()
+  if ranked[0] == 0 {
+    expect lines[0] == "  \"{word}\" means nothing to Pip yet."
+    expect Place.all.all(place => {
+      Action.all.all(action => model.strength(:word_in(word, place), action) == 0)
+    })
+
+    return
+  }
+
+  meant = Action.all.first_where(action => {
+    model.strength(:word(word), action) == ranked[0]
+      and lines[0].starts_with("  \"{word}\" means {action.verb} ({ranked[0]})")
+  }) else panic("she doesn't begin with the strongest meaning: {lines[0]}")
+
+  others = ranked.count(strength => strength > 0) - 2
+  expect others < 0 or Action.all.any(action => {
+    action != meant
+      and model.strength(:word(word), action) == ranked[1]
+      and lines[0].contains(" {action.verb} ({ranked[1]})")
+  })
+
+  expect lines[0].contains(" and {others} other thing") == (others > 0)
+
+  ties = model.strengths.filter_map((link, strength) => {
+    if link.0 is :word_in(heard, place) and heard == word {
+      (place, link.1, strength)
+    } else {
+      none
+    }
+  })
+
+  (home, _, _) = ties.first_where(((place, action, strength)) => {
+    ties.all(other => other.2 <= strength)
+      and lines[1] == "    Said {place.within}, it also means {action.verb} ({strength})."
+  }) else panic("she doesn't give the strongest tie to a place: {lines[1]}")
+
+  at_home = Scene { place: home, word }
+  in_park = Scene { place: :park, word }
+  is_local = model.percent(at_home, meant) >= max(50, 2 * model.percent(in_park, meant))
+  expect is_local
+    == (lines[2] == "    Pip thinks that {meant.doing} is something that pays {home.within}.")
+  tempted = odds(model, Scene { ..in_park, sight: :squirrel }, meant)
+  expect lines[if is_local { 3 } else { 2 }]
+    == "    Odds that it will {meant.verb}: {odds(model, at_home, meant)} {home.within}, {odds(model, in_park, meant)} in the park, {tempted} there with a squirrel."
+}
+
+fn line_for(model: Model, cue: Cue, action: Action) -> Text {
+  (now, born) = (model.strength(cue, action), Model().strength(cue, action))
+  origin: Text = if born == 0 {
+    ""
+  } else if born == now {
+    ", inborn"
+  } else {
+    ", from {born} at birth"
+  }
+
+  "  {cue.label()} -> {action.verb} ({now}){origin}"
+}
+
+test "her full list is what the plain model believes" (lessons: Lessons) {
+  (mind, model) = taught(lessons)
+  expect all_beliefs("Pip", mind)[1..].sorted()
+    == model.strengths.map((link, _) => line_for(model, link.0, link.1)).sorted()
+}
+
+// Expects the section to show the four links with the highest ranks, and to count the rest.
+fn expect_section(lines: [Text], title: Text, model: Model, rank: fn(Cue, Action, Int) -> Int?) {
+  var ranks = Map<Text, Int>()
+  for (cue, action), strength in model.strengths {
+    if rank(cue, action, strength) is some(value) { ranks[line_for(model, cue, action)] = value }
+  }
+
+  at = lines.find(title) else {
+    expect ranks.is_empty()
+    return
+  }
+
+  body = lines[at + 1..].split_where(line => not line.starts_with("  "))[0]
+  expect body.first_items(4).filter_map(line => ranks.get(line))
+    == ranks.values().sorted().reversed().first_items(4)
+  expect body[min(ranks.size, 4)..].join("")
+    == if ranks.size > 4 { "  and {ranks.size - 4} more" } else { "" }
+}
+
+test "her highlights are the most taught cues and habits, and the strongest temptations" (
+  lessons: Lessons,
+) {
+  (mind, model) = taught(lessons)
+  lines = report("Pip", mind, [])
+  for (title, for_tricks) in [
+    ("Cues that you may not have meant to give", true),
+    ("Bad habits that you've paid for", false),
+  ] {
+    expect_section(lines, title, model, (cue, action, strength) => {
+      gained = strength - Model().strength(cue, action)
+      is_meant = cue is :word(_) | :word_in(_, _) or cue == :lure(action)
+      if gained > 0 and not is_meant and action.is_trick() == for_tricks { gained } else { none }
+    })
+  }
+
+  expect_section(lines, "Strongest temptations", model, (cue, action, strength) => {
+    if cue is :sight(_) and Model().strength(cue, action) > 0 { strength } else { none }
+  })
+}
+
+// Expects the line to give the model's odds for the action, and every reason for them.
+fn expect_forecast(line: Str, model: Model, noticed: Scene, action: Action) {
+  opening = "  {action.verb}: {odds(model, noticed, action)}, from "
+  urge = model.urge(noticed, action)
+  if urge == 100 {
+    expect line == "{opening}a whim of 100"
+    return
+  }
+
+  (start, some(sum)) = line.cut_text(" = ") else panic("there's no sum in: {line}")
+  expect start == "{opening}an urge of {urge}"
+  var terms: List<Text> = ["whim 100"]
+  for cue, _ in saliences(noticed) {
+    strength = model.strength(cue, action)
+    if strength > 0 { terms.push("{cue.label()} {strength}") }
+  }
+
+  expect sum.split_text(" + ").map(term => copy term).sorted() == terms.sorted()
+}
+
+test "a prediction gives the plain model's odds and reasons, with the likeliest first" (
+  lessons: Lessons,
+  setting: Setting,
+) {
+  (mind, model) = taught(lessons)
+  scene = setting.scene()
+  lines = predict("Pip", mind, scene)
+  expect lines.size == 10
+  for at, action in Action.all.sorted_by(action => -model.urge(scene, action)) {
+    expect_forecast(lines[at + 1], model, scene, action)
+  }
 }
