@@ -2,7 +2,7 @@
 import ./insight { Belief, Forecast }
 import ./mind { Mind, whim }
 import ./story { listed }
-import ./walk { Walk }
+import ./walk { Stage, Walk }
 import ./world { Action, Scene }
 
 // A report has room for this many beliefs of each kind. The `beliefs` command gives them all.
@@ -164,6 +164,16 @@ fn sum_of_reasons(forecast: Forecast) -> Text {
 
 // Explains each mistake. The walk has no treats, so the mind is still the one that made them.
 pub fn debrief(name: Str, mind: Mind, walk: Walk) -> List<Text> {
+  // Each forecast is for all that the puppy noticed at a stage that went wrong, and is of what it
+  // did there or what it should have done.
+  claim before insight.forecast(read_from, noticed, action) {
+    identical(read_from, mind) and any at, event in walk.events {
+      event.action != Stage.all[at].wanted
+        and identical(noticed, event.noticed.cues())
+        and (action == event.action or action == Stage.all[at].wanted)
+    }
+  }
+
   if walk.mistakes().is_empty() {
     return ["The trainer has been following behind. For once, she has nothing to explain."]
   }

@@ -1,3 +1,4 @@
+import random
 import ./mind { Memory }
 import ./model { Lessons, Model, Setting, Word, saliences, taught }
 import ./world { Cue, Place }
@@ -236,5 +237,44 @@ test "a prediction gives the plain model's odds and reasons, with the likeliest 
   expect lines.size == 10
   for at, action in Action.all.sorted_by(action => -model.urge(scene, action)) {
     expect_forecast(lines[at + 1], model, scene, action)
+  }
+}
+
+test "a mistake on the walk is put down to the word that caused it" {
+  var mind = Mind(), rng = random.new(1), walk = Walk()
+  for _ in 0..200 { mind.pay_for(:down, Scene { place: :kitchen, word: "zib" }) }
+  _ = walk.step("zib", edit mind, edit rng)
+
+  // The treats brought 10 + 6 + 3 points of surprise, and then 1 each, which makes 216.
+  expect debrief("Pip", mind, walk) == [
+    "The trainer has been following behind, and explains what went wrong.",
+    "Pip lay down at the gate.",
+    "  lie down: over 99%, from an urge of 3340 = \"zib\" anywhere 2160 + having you around 1080 + whim 100",
+    "  sit: under 1%, from a whim of 100",
+  ]
+}
+
+test "each mistake on the walk is explained by the plain model's odds at that stage" (
+  lessons: Lessons,
+  words: [Word?; 8],
+  seed: u16,
+) {
+  (pupil_mind, model) = taught(lessons)
+  var mind = pupil_mind, rng = random.new(seed), walk = Walk()
+  var mistakes = List<(Stage, Scene, Action)>()
+  for at, stage in Stage.all {
+    word: Text? = words[at].map(said => copy said.name)
+    action = walk.step(word, edit mind, edit rng).action
+    if action != stage.wanted {
+      mistakes.push((stage, Scene { place: :park, sight: stage.sight, word }, action))
+    }
+  }
+
+  lines = debrief("Pip", mind, walk)
+  expect lines.size == 1 + 3 * mistakes.size
+  for at, (stage, scene, action) in mistakes {
+    expect lines[3 * at + 1] == "Pip {action.did} {stage.label}."
+    expect_forecast(lines[3 * at + 2], model, scene, action)
+    expect_forecast(lines[3 * at + 3], model, scene, stage.wanted)
   }
 }

@@ -76,6 +76,11 @@ pub fn Walk.step(edit self, word: Text?, edit mind: Mind, edit rng: Rng) -> Even
 
 // The stages at which the puppy did the wrong thing.
 pub fn Walk.mistakes(self) -> List<(Stage, Event)> {
+  claim every mistake in result {
+    (stage, event) = mistake
+    @events.get(Int(stage)) == event and event.action != stage.wanted
+  }
+
   var mistakes = List<(Stage, Event)>()
   for at, event in @events {
     if event.action != Stage.all[at].wanted { mistakes.push((Stage.all[at], event)) }
