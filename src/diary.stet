@@ -10,6 +10,9 @@ pub fn Diary.new() -> Diary { Diary {} }
 
 // Adds an outing, and returns its entry.
 pub fn Diary.record(edit self, name: Str, take outing: Outing) -> List<Text> {
+  // The diary keeps the outing as it was, and no earlier one is changed or lost.
+  claim @outings == old @outings + [old outing]
+
   @outings.push(outing)
   @entry(name, @outings.size - 1)
 }

@@ -1,4 +1,8 @@
-import ./world { Scene }
+import random
+import ./mind { Memory, Mind }
+import ./model { Word }
+import ./outing { Signal, turns_per_outing }
+import ./world { Place, Scene }
 
 fn seen(scene: Scene, action: Action, was_treated: Bool = false) -> Event {
   Event { scene, noticed: scene, action, was_treated }
@@ -34,4 +38,118 @@ test "the day's mood follows its mischief" {
   expect mood(afternoon()[..4]).starts_with("A little mischief")
   expect mood(afternoon()[1..2]).starts_with("Mostly mischief")
   expect mood(afternoon()).contains("I paid for some of it")
+}
+
+test "a feat is a first on one page only, however often the diary is read" {
+  var mind = Mind(), rng = random.new(1), diary = Diary(), firsts_by_page = List<Int>()
+  for _ in 0..2000 {
+    mind.remember(Memory { noticed: Set.of([:you]), action: :sit })
+    mind.reward()
+  }
+
+  // The first outing has no treat, and the fourth is after one with another word.
+  for week, (word, is_paid) in [("zib", false), ("zib", true), ("plop", true), ("zib", true)] {
+    var outing = Outing(week + 1, :kitchen, edit rng)
+    expect outing.take_turn(Signal { word }, true, edit mind, edit rng).action == :sit
+    if is_paid { _ = outing.treat(true, edit mind, edit rng) }
+    mind.forget_recent()
+    entry = diary.record("Pip", outing)
+    firsts_by_page.push(entry.count(line => line.contains("A first!")))
+  }
+
+  expect firsts_by_page == [0, 1, 1, 0]
+  expect diary.pages("Pip", 4).all(line => not line.contains("A first!"))
+  expect diary.pages("Pip", none).filter(line => line.contains("A first!")) == [
+    "  A first! It sat for \"zib\" alone, and got a treat.",
+    "  A first! It sat for \"plop\" alone, and got a treat.",
+  ]
+}
+
+// What the puppy did in these events, counted plainly, in the order of first appearance.
+fn counted(events: [Event]) -> Text {
+  var actions = List<Action>()
+  for event in events { actions.push_unique(event.action) }
+  listed(actions.map(action => match events.count(event => event.action == action) {
+    1 => "{action.did} once"
+    2 => "{action.did} twice"
+    count => "{action.did} {count} times"
+  }))
+}
+
+// Every line of an entry but its heading and mood, in any order. `feats` has those of earlier
+// pages.
+fn plain_facts(events: [Event], edit feats: Set<Text>) -> Set<Text> {
+  var facts = Set<Text>()
+  for event in events {
+    Scene { word, lure, sight, .. } = event.scene
+    alike = counted(events.filter(other => other.scene.word == word and other.scene.lure == lure))
+    facts.add(match (word, lure) {
+      (none, none) => "  Unasked, Pip {alike}."
+      (none, some(trick)) => "  Lured to {trick.verb}, Pip {alike}."
+      (some(said), none) => "  For \"{said}\" alone, Pip {alike}."
+      (some(said), some(trick)) => "  For \"{said}\" with a lure to {trick.verb}, Pip {alike}."
+    })
+
+    if sight is some(met) {
+      tempted = events.filter(other => other.scene.sight == met)
+      facts.add("  Faced with {met.label}, it {counted(tempted)}.")
+    }
+
+    is_trick = event.action is :sit | :down | :come | :heel
+    if word is some(said) and lure is none and is_trick and event.was_treated {
+      feat = "  A first! It {event.action.did} for \"{said}\" alone, and got a treat."
+      if feats.add(feat) { facts.add(feat) }
+    }
+  }
+
+  paid = events.filter(event => event.was_treated)
+  facts.add(
+    if paid.is_empty() {
+      "  No treats."
+    } else {
+      "  It got a treat right after it {counted(paid)}."
+    }
+  )
+  facts
+}
+
+fn plain_mood(events: [Event]) -> Str {
+  mischief = events.filter(event => event.action is :sniff | :bark | :jump | :chase | :snatch)
+  if mischief.is_empty() { return "Not one bit of mischief" }
+  if mischief.any(event => event.was_treated) { return "I paid for some of it" }
+  if mischief.size > events.size - mischief.size { "Mostly mischief" } else { "A little mischief" }
+}
+
+data Turn { word: Word?, lure: Action?, is_paid: Bool, has_pouch: Bool }
+data Trip { place: Place, turns: List<Turn> }
+
+test "each page tells what happened on its own outing, and reads the same later" (
+  seed: u16,
+  trips: List<Trip>,
+) {
+  var mind = Mind(), rng = random.new(seed), diary = Diary()
+  var feats = Set<Text>(), by_week = List.filled(13, List<Text>())
+  for at, trip in trips.first_items(24) {
+    week = at / 2 + 1
+    var outing = Outing(week, trip.place, edit rng)
+    for turn in trip.turns.first_items(turns_per_outing) {
+      signal = Signal { word: turn.word.map(word => copy word.name), lure: turn.lure }
+      _ = outing.take_turn(signal, turn.has_pouch, edit mind, edit rng)
+      if turn.is_paid { _ = outing.treat(turn.has_pouch, edit mind, edit rng) }
+    }
+
+    mind.forget_recent()
+    entry = diary.record("Pip", outing)
+    by_week[week].extend(entry)
+    expect entry[1] == "Diary, week {week}: {trip.place.label}, with {outing.quirk.label}"
+    if outing.events.is_empty() {
+      expect entry[2..] == ["  We'd hardly begun when we stopped."]
+    } else {
+      expect entry[2].contains(plain_mood(outing.events))
+      expect entry[3..].sorted() == plain_facts(outing.events, edit feats).keys().sorted()
+    }
+  }
+
+  for week in 1..=12 { expect diary.pages("Pip", week) == by_week[week] }
+  expect diary.pages("Pip", none) == by_week.flat_map(pages => copy pages)
 }
