@@ -122,6 +122,15 @@ test "the trainer says that a word which never earned a treat means nothing" {
   expect not report.contains("\"zib\" means nothing")
 }
 
+test "the question that the trainer suggests is about your word, even if it names something else" {
+  word = each("zib", "dog", "hat", "kitchen", "say", "lure", "the")
+  var game = after(["go kitchen", "say {word}", "home"])
+  hint = game.type_in(["rest"]).cut_text("Try beliefs, or ").1 else panic("she suggests a question")
+  expect game.type_in([hint.cut('.').0]).starts_with(
+    "Suppose that Pip notices having you around, being in the garden, a squirrel, \"{word}\" anywhere and"
+  )
+}
+
 test "the walk has no treats, lures or trainer, and Enter doesn't waste a stage" {
   var game = after(["rest"; 12])
   before = copy game

@@ -17,7 +17,7 @@ pub fn visit(name: Str, mind: Mind, words: [Text], week: Int) -> List<Text> {
   lines.extend([
     "",
     "\"{advice(week)}\"",
-    "She'll stay until you go out. Try beliefs, or ask {words.first() else "say zib"} garden squirrel.",
+    "She'll stay until you go out. Try beliefs, or ask say {words.first() else "zib"} garden squirrel.",
   ])
   lines
 }
