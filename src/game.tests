@@ -1,7 +1,7 @@
 import ./model { Model, strengths_in }
 import ./outing { Event }
 import ./walk { Stage }
-import ./world { Action }
+import ./world { Action, Scene }
 
 // Plays the lines, and returns the last reply.
 fn Game.type_in(edit self, lines: [Str]) -> ignorable Text {
@@ -251,6 +251,66 @@ test "whatever is typed, the puppy learns what the plain model would from the sa
   }
 }
 
+// Says whether the sentence has the puppy doing this, as in "Pip snatches".
+fn tells_of(told: Str, action: Action) -> Bool {
+  verb = "{action.verb.cut(' ').0}{if action == :snatch { "es" } else { "s" }}"
+  told.contains("Pip {verb}") or told.contains("to hear, {verb}")
+}
+
+test "what the player is told is what the puppy met and did" {
+  seed = each(0..4)
+  var game = Game(seed), turns = 0, missed = 0, late = 0, entries = List<Text>()
+  game.type_in(["Pip"])
+  while game.phase is :home {
+    newest = Place.all.last_where(place => game.calendar.is_open(place)) else panic("one is open")
+    arrival = game.type_in(["go {newest.name}"])
+    for _ in 0..turns_per_outing {
+      turns += 1
+      has_pouch = turns % 3 == 0
+      ahead = game.type_in([if has_pouch { "pouch" } else { "pocket" }])
+      told = game.type_in(["say zib"])
+      event = game.last_event()
+      expect event.scene.place == newest and event.scene.word == "zib"
+      expect event.scene.details.has(:pouch) == has_pouch
+      expect event.scene.details.all(
+        detail => detail == :pouch or arrival.contains("You have {detail.label} today.")
+      )
+      expect ahead.ends_with(match event.scene.sight {
+        some(sight) => "You spot {sight.label} before Pip does."
+        none => "All is quiet."
+      })
+
+      expect Action.all.filter(action => tells_of(told, action)) == [event.action]
+      expect told.contains("too distracted to hear") == (event.noticed.word is none)
+      if event.noticed.word is none { missed += 1 }
+      if turns % 2 == 0 {
+        paid = game.type_in(["treat"])
+        was_late = game.last_event().scene.word is none
+        expect paid.starts_with("While you dig in your pocket") == was_late
+        if was_late {
+          late += 1
+          expect tells_of(paid, game.last_event().action)
+        }
+      }
+    }
+
+    entries.push(game.type_in(["home"]))
+  }
+
+  expect turns == 12 * 2 * 8 and missed > 0 and late > 0
+  for week in 1..=12 {
+    pages = game.read_diary(week).join("\n").split_text("\nDiary, ").list()
+    expect pages.size == 3
+    expect entries[2 * week - 2].contains("Diary, {pages[1]}")
+    expect entries[2 * week - 1].contains("Diary, {pages[2]}")
+  }
+}
+
+fn Game.last_event(self) -> Event {
+  :out(outing) = @phase else panic("this is for outings")
+  outing.events[outing.events.size - 1]
+}
+
 // Whole games, played by owners who go only by what a player could see.
 type Owner = careful | kitchen_only | always_lures | treats_everything
 
@@ -306,4 +366,35 @@ test "careful training wins, and each shortcut costs" {
   expect 40 <= total_score(:always_lures) <= 60
   expect 25 <= total_score(:kitchen_only) <= 48
   expect total_score(:treats_everything) <= 20
+}
+
+test "the walk is told, scored and explained as it went, by the puppy that was trained" {
+  var game = Game(each(0..3)), deeds = List<Text>(), right = 0, told = ""
+  game.type_in(["Pip"])
+  game.train(:kitchen_only)
+  for at, stage in Stage.all {
+    expect game.prompt()[1].starts_with("[{at + 1} of 8]")
+    expect game.prompt()[1].ends_with("You need Pip to {stage.wanted.verb}.")
+    told = game.type_in(["say {word_for(stage.wanted)}"])
+    action = Action.all.first_where(each => tells_of(told.cut('\n').0, each)) else panic("{told}")
+    deeds.push("{action.did} {stage.label}")
+    if action == stage.wanted { right += 1 }
+  }
+
+  :finished(walk) = game.phase else panic("eight stages finish the walk")
+  expect 0 < right < 8 and told.contains("Pip got {right} of 8 right.")
+  expect told.contains(trainer.debrief("Pip", game.mind, walk).join("\n"))
+  expect game.type_in(["diary"]).contains("Diary, the big walk\n  Pip {story.listed(deeds)}.")
+  expect not game.type_in(["diary 12"]).contains("the big walk")
+}
+
+test "the trainer speaks of this puppy, and of every word that was said to it" {
+  var game = after(["go kitchen", "lure sit zib", "t", "say plop", "t", "zib", "home"])
+  report = trainer.report("Pip", game.mind, ["zib", "plop"]).join("\n")
+  expect game.type_in(["rest"]).contains(report)
+  expect game.type_in(["trainer"]).starts_with(report)
+  expect game.type_in(["beliefs"]).starts_with(trainer.all_beliefs("Pip", game.mind).join("\n"))
+  expect game.type_in(["ask zib kitchen"]).starts_with(
+    trainer.predict("Pip", game.mind, Scene { place: :kitchen, word: "zib" }).join("\n")
+  )
 }
