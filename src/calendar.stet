@@ -44,3 +44,15 @@ test "the world widens as the puppy grows, but the park is kept for the walk" {
   expect Place.all.filter(place => not calendar.is_open(place)) == [:park]
   expect calendar.treats_supplied() == 120
 }
+
+test "each place opens in its week, and the trainer comes in the even ones" {
+  var calendar = Calendar(), open = List<Int>(), visits = List<Int>()
+  for week in 1..=last_week {
+    open.push(Place.all.count(place => calendar.is_open(place)))
+    if calendar.is_trainer_due() { visits.push(week) }
+    if week < last_week { calendar.next_week() }
+  }
+
+  expect open == [2, 3, 3, 4, 4, 5, 5, 6, 6, 6, 6, 6]
+  expect visits == [2, 4, 6, 8, 10, 12]
+}

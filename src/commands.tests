@@ -14,6 +14,7 @@ expect command("lure down plop") == :signal(Signal { word: "plop", lure: :down }
 
 test "a word is the same however it's typed" {
   expect command(each("say zib", "say \"Zib!\"", "zib", "ZIB!")) == :signal(Signal { word: "zib" })
+  expect command(each("say 'zib'", "say zib?", "zib...", "zib,")) == :signal(Signal { word: "zib" })
   expect command("say ÉCOUTE") == command("say e\u{301}coute")
 }
 

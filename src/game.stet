@@ -62,6 +62,9 @@ pub fn Game.play(edit self, line: Str) -> List<Text> {
     }
   }
 
+  // Telling the player of a refusal changes nothing either.
+  claim if Game.answer failed _ { identical(self, old self) }
+
   @answer(line) catch Refusal(refused) { [refused.message] }
 }
 
@@ -307,6 +310,9 @@ fn Game.start_walk(edit self) -> List<Text> {
 }
 
 fn Game.walk_on(edit self, signal: Signal) -> List<Text> {
+  claim identical(@mind.links, old @mind.links) and @mind.treats_eaten == old @mind.treats_eaten
+  claim before Walk.step(_, word, _, _) { word == signal.word }
+
   :walking(walk) = edit @phase else panic("only a walk has stages")
   if signal.lure is not none { fail refusal("There's no luring in the park.") }
 

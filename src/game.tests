@@ -23,6 +23,17 @@ test "the puppy is named as typed, or else Biscuit" {
   expect game.type_in([typed]).starts_with("{name} sneezes")
 }
 
+test "help and quit aren't taken as names" {
+  var game = Game(1)
+  expect game.type_in(["help"]).starts_with("At home") and game.phase is :naming
+  game.type_in(["quit"])
+  expect game.has_quit
+}
+
+test "on an outing, Enter is the same as wait" {
+  expect after(["go kitchen", ""]).phase == after(["go kitchen", "wait"]).phase
+}
+
 test "a treat needs something new to reward" {
   var game = after(["go kitchen"])
   expect game.type_in(["treat"]) == "Pip hasn't done anything new to reward yet."
@@ -264,10 +275,11 @@ test "what the player is told is what the puppy met and did" {
   while game.phase is :home {
     newest = Place.all.last_where(place => game.calendar.is_open(place)) else panic("one is open")
     arrival = game.type_in(["go {newest.name}"])
-    for _ in 0..turns_per_outing {
+    for turn in 1..=8 {
       turns += 1
       has_pouch = turns % 3 == 0
       ahead = game.type_in([if has_pouch { "pouch" } else { "pocket" }])
+      expect ahead.contains("[Turn {turn} of 8, ")
       told = game.type_in(["say zib"])
       event = game.last_event()
       expect event.scene.place == newest and event.scene.word == "zib"
@@ -377,6 +389,7 @@ test "the walk is told, scored and explained as it went, by the puppy that was t
     expect game.prompt()[1].ends_with("You need Pip to {stage.wanted.verb}.")
     told = game.type_in(["say {word_for(stage.wanted)}"])
     action = Action.all.first_where(each => tells_of(told.cut('\n').0, each)) else panic("{told}")
+    expect told.cut('\n').0.ends_with(stage.outcome(action))
     deeds.push("{action.did} {stage.label}")
     if action == stage.wanted { right += 1 }
   }

@@ -80,6 +80,7 @@ pub fn Outing.take_turn(
   claim @is_setting_of(result.scene, has_pouch)
   claim result.scene.sight == old @coming
   claim result.scene.word == signal.word and result.scene.lure == signal.lure
+  claim before respond(_, week, _, _) { week == old @week }
 
   claim @events == old @events + [result] and not result.was_treated
   claim @turns_taken == old @turns_taken + 1

@@ -118,10 +118,17 @@ test "each place has its own distractions, and later places have more of them" {
     (Place.field, 55, "squirrel jogger dog"),
     (Place.cafe, 65, "food child dog bike"),
   )
-  var rng = random.new(1), met = List<Sight>()
-  for _ in 0..10_000 {
-    if next_sight(place, edit rng) is some(sight) { met.push(sight) }
+  var rng = random.new(1), mind = Mind(), met = List<Sight>(), changes = 0
+  for _ in 0..5000 {
+    var outing = Outing(1, place, edit rng)
+    first = outing.take_turn(Signal {}, true, edit mind, edit rng).scene.sight
+    second = outing.take_turn(Signal {}, true, edit mind, edit rng).scene.sight
+    if first is some(sight) { met.push(sight) }
+    if second is some(sight) { met.push(sight) }
+    if first != second { changes += 1 }
   }
+
+  expect changes > 1000
 
   expect is_about(percent, met.size)
   expect Sight.all.filter(sight => met.has(sight)).map(sight => sight.name).join(" ") == sights
@@ -131,4 +138,26 @@ test "the day's belonging can be anything but the pouch" {
   var rng = random.new(1), quirks = Set<Detail>()
   for _ in 0..100 { quirks.add(Outing(1, :kitchen, edit rng).quirk) }
   expect quirks == Set.of([Detail.hat, :boots, :keys, :coffee])
+}
+
+test "one treat in four from the pocket comes late" {
+  var rng = random.new(1), late = 0
+  for _ in 0..10_000 {
+    var mind = Mind(), outing = Outing(1, :kitchen, edit rng)
+    _ = outing.take_turn(Signal {}, false, edit mind, edit rng)
+    if outing.treat(false, edit mind, edit rng).meanwhile is not none { late += 1 }
+  }
+
+  expect is_about(25, late)
+}
+
+test "a treat's reported surprise is the one that it taught by" (seed: u16) {
+  var rng = random.new(seed), mind = Mind(), outing = Outing(1, :kitchen, edit rng)
+  for _ in 0..turns_per_outing {
+    event = outing.take_turn(Signal { lure: :sit }, true, edit mind, edit rng)
+    link = Link { cue: :you, action: event.action }
+    before = mind.strength(link)
+    surprise = outing.treat(true, edit mind, edit rng).surprise
+    expect mind.strength(link) == before + 5 * surprise
+  }
 }

@@ -116,3 +116,23 @@ test "an event is told with what the player did and what was there" {
   expect event("Pip", Event { scene, noticed: Scene { ..scene, word: none }, action: :chase }, 0)
     == "You say \"zib\". Pip, too distracted to hear, chases off after the squirrel."
 }
+
+test "a lure is told of, and so is the thing that was chased" {
+  lured = Scene { place: :street, sight: :dog, lure: :sit }
+  expect event("Pip", Event { scene: lured, noticed: lured, action: :chase }, 0)
+    == "You show the way with a treat. Pip chases off after the other dog."
+  quiet = Scene { place: :street }
+  expect event("Pip", Event { scene: quiet, noticed: quiet, action: :chase }, 0)
+    == "You watch. Pip chases its own tail."
+}
+
+test "the puppy shows how much a treat surprised it" {
+  (surprise, reaction) = each(
+    (10, "can't believe its luck"),
+    (9, "crunches the treat thoughtfully"),
+    (4, "crunches the treat thoughtfully"),
+    (3, "takes the treat like wages"),
+  )
+  expect treat("Pip", Treat { meanwhile: none, credited: [:sit, :bark], surprise })
+    == "Pip {reaction}. Fresh in its mind: sitting, and before that barking."
+}

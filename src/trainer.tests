@@ -205,6 +205,14 @@ test "her highlights are the most taught cues and habits, and the strongest temp
   expect_section(lines, "Strongest temptations", model, (cue, action, strength) => {
     if cue is :sight(_) and Model().strength(cue, action) > 0 { strength } else { none }
   })
+
+  lures = Action.all
+    .filter(trick => model.strength(:lure(trick), trick) > 0)
+    .map(trick => "{trick.verb} ({model.strength(:lure(trick), trick)})")
+  expect (lines[lines.size - 2] == "Following your lure") == not lures.is_empty()
+  if lures.is_empty() { return }
+  expect lines[lines.size - 1].trim().split_text(", ").map(part => copy part).sorted()
+    == lures.sorted()
 }
 
 // Expects the line to give the model's odds for the action, and every reason for them.
@@ -235,6 +243,8 @@ test "a prediction gives the plain model's odds and reasons, with the likeliest 
   scene = setting.scene()
   lines = predict("Pip", mind, scene)
   expect lines.size == 10
+  supposed = saliences(scene).keys().map(cue => cue.label())
+  expect lines[0] == "Suppose that Pip notices {listed(supposed)}."
   for at, action in Action.all.sorted_by(action => -model.urge(scene, action)) {
     expect_forecast(lines[at + 1], model, scene, action)
   }

@@ -29,3 +29,9 @@ long=$(printf '%2000s' '' | tr ' ' z)
 expect_text 'of 8 right.'
 expect_text 'Diary, the big walk'
 test "$(grep -c '^Pip \(can.t believe\|crunches\|takes the treat\)' out)" = 120
+
+# A folder can't be read as input.
+status=0
+"$PROGRAM" < . > out 2>&1 || status=$?
+test "$status" = 1
+expect_text 'puppy: '
