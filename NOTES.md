@@ -27,7 +27,12 @@
 - A link gains credit × surprise × salience. Salience is 6 for a word in its place, 3 for a lure or the pouch, 2 for a word anywhere, a place or another belonging, and 1 for you or a distraction.
 - Surprise is 1 to 10, and is the same for the whole treat. It's (1,200 − the latest action's lead over its strongest rival) ÷ 120.
 - Each link that earns no credit, from a cue noticed with the latest action, loses a sixth, rounded up.
-- One treat in four from the pocket comes late. The puppy does something else first, which takes no turn and gets the most credit.
+- One treat in four from the pocket comes late. The puppy does something else first, which takes no turn and gets the most credit. No word, lure, pouch or distraction is there at that moment.
+
+**The trainer and the diary**
+- For each word, her report gives its two strongest meanings, its strongest tie to a place, and the odds of its strongest meaning.
+- She says that an action "pays" in that place if its odds there are at least 50%, and at least twice those in the park.
+- The diary says "A first!" once for each word and trick: the first time that the trick follows the word, with no lure, and gets a treat.
 
 **The weeks**
 - A week has two outings of eight turns. Leftover treats are kept. A lure needs a treat in stock, but doesn't use it up.
