@@ -80,6 +80,9 @@ pub fn Outing.take_turn(
   claim @is_setting_of(result.scene, has_pouch)
   claim result.scene.sight == old @coming
   claim result.scene.word == signal.word and result.scene.lure == signal.lure
+
+  // What's recorded is the puppy's own response, at its real age.
+  claim last respond returned event and event == result
   claim before respond(_, week, _, _) { week == old @week }
 
   claim @events == old @events + [result] and not result.was_treated
@@ -114,6 +117,8 @@ pub fn Outing.treat(edit self, has_pouch: Bool, edit mind: Mind, edit rng: Rng) 
       and late.scene.word is none
       and late.scene.lure is none
       and late.scene.sight is none
+      and last respond returned event
+      and event == late
   }
 
   // The treat is recorded against the last thing that the puppy did, and takes no turn.

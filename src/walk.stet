@@ -65,6 +65,7 @@ pub fn Walk.next_stage(self) -> Stage? { Stage.all.get(@events.size) }
 
 pub fn Walk.step(edit self, word: Text?, edit mind: Mind, edit rng: Rng) -> Event {
   claim @events == old @events + [result] and result.scene.word == word
+  claim last outing.respond returned event and event == result
   claim identical(mind.links, old mind.links) and mind.treats_eaten == old mind.treats_eaten
 
   stage = @next_stage() else panic("the walk is over")
