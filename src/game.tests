@@ -133,6 +133,21 @@ test "the trainer says that a word which never earned a treat means nothing" {
   expect not report.contains("\"zib\" means nothing")
 }
 
+test "the trainer doesn't say that sitting pays in a place where it never did" {
+  var game = Game(603)
+  game.type_in(["Pip", "go kitchen", "say zib", "lure down", "lure down", "t", "home"])
+  game.type_in(["go lounge", "lure sit", "t", "wait", "t", "home"])
+  game.type_in(["go garden", "say zib", "lure sit", "t", "home"])
+  game.type_in(["go lounge", "lure sit zib", "lure sit", "wait", "t", "home"])
+  game.type_in(["go garden", "lure sit", "t", "wait", "t", "home"])
+  report = game.type_in(["go lounge", "lure sit", "t", "home"])
+  expect not game.type_in(["beliefs"]).contains("in the kitchen -> sit")
+
+  // The odds are lower in the park only because there's more to sniff.
+  expect report.contains("Odds that it will sit: 59% in the kitchen, 28% in the park")
+  expect not report.contains("sitting is something that pays in the kitchen")
+}
+
 test "the question that the trainer suggests is about your word, even if it names something else" {
   word = each("zib", "dog", "hat", "kitchen", "say", "lure", "the")
   var game = after(["go kitchen", "say {word}", "home"])
