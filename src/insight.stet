@@ -1,7 +1,7 @@
 // The facts that the trainer reads out of a puppy's mind. Every number that she quotes comes from
 // here.
 import ./mind { Link, Mind, whim }
-import ./world { Action, Cue }
+import ./world { Action, Cue, Place, Scene }
 
 pub data Belief { link: Link, strength: Int }
 
@@ -56,6 +56,20 @@ pub fn forecast(mind: Mind, noticed: Set<Cue>, action: Action) -> Forecast {
     .sorted_by(reason => -reason.strength)
   percent = percent_of(mind.tickets(noticed, action), mind.raffle(noticed).sum())
   Forecast { action, percent, urge: mind.urge(noticed, action), reasons }
+}
+
+// Says whether the puppy thinks that this answer to the word is something that pays in the place.
+pub fn pays_in(mind: Mind, word: Text, place: Place, action: Action) -> Bool {
+  // The puppy really ties the action to that place, and by more than it does to the park.
+  claim if result {
+    mind.strength(Link { cue: :place(place), action })
+        + mind.strength(Link { cue: :word_in(word, place), action })
+      > mind.strength(Link { cue: :place(:park), action })
+  }
+
+  there = forecast(mind, Scene { place, word }.cues(), action)
+  in_park = forecast(mind, Scene { place: :park, word }.cues(), action)
+  there.percent >= 2 * in_park.percent and there.percent >= 50
 }
 
 spec fn is_nearest_percent(percent: Int, part: Int, whole: Int) -> Bool {

@@ -106,7 +106,7 @@ fn about_word(name: Str, mind: Mind, beliefs: [Belief], word: Str) -> List<Text>
     at_home = insight.forecast(mind, Scene { place, word }.cues(), action)
     odds.push("{chance(at_home)} {place.within}")
     lines.push("    Said {place.within}, it also means {meaning(tied)}.")
-    if at_home.percent >= 2 * in_park.percent and at_home.percent >= 50 {
+    if insight.pays_in(mind, word, place, action) {
       lines.push("    {name} thinks that {action.doing} is something that pays {place.within}.")
     }
   }
