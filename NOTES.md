@@ -31,7 +31,7 @@
 
 **The trainer and the diary**
 - For each word, her report gives its two strongest meanings, its strongest tie to a place, and the odds of its strongest meaning.
-- She says that an action "pays" in that place if its odds there are at least 50%, and at least twice those in the park.
+- She says that an action "pays" in that place if the puppy's urge for it is stronger there than in the park, and its odds there are at least 50%, and at least twice those in the park.
 - The diary says "A first!" once for each word and trick: the first time that the trick follows the word, with no lure, and gets a treat.
 
 **The weeks**

@@ -67,9 +67,22 @@ pub fn pays_in(mind: Mind, word: Text, place: Place, action: Action) -> Bool {
       > mind.strength(Link { cue: :place(:park), action })
   }
 
+  proof urge_for_word(mind, word, place, action)
+  proof urge_for_word(mind, word, :park, action)
   there = forecast(mind, Scene { place, word }.cues(), action)
   in_park = forecast(mind, Scene { place: :park, word }.cues(), action)
-  there.percent >= 2 * in_park.percent and there.percent >= 50
+
+  // The odds aren't enough to go by, since the park's smells lower those of any trick.
+  there.urge > in_park.urge and there.percent >= 2 * in_park.percent and there.percent >= 50
+}
+
+proof fn urge_for_word(mind: Mind, word: Text, place: Place, action: Action) {
+  claim mind.urge(Scene { place, word }.cues(), action)
+    == whim
+      + mind.strength(Link { cue: :you, action })
+      + mind.strength(Link { cue: :place(place), action })
+      + mind.strength(Link { cue: :word(word), action })
+      + mind.strength(Link { cue: :word_in(word, place), action })
 }
 
 spec fn is_nearest_percent(percent: Int, part: Int, whole: Int) -> Bool {

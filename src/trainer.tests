@@ -140,7 +140,8 @@ test "what she says of a word is what the plain model believes" (lessons: Lesson
 
   at_home = Scene { place: home, word }
   in_park = Scene { place: :park, word }
-  is_local = model.percent(at_home, meant) >= max(50, 2 * model.percent(in_park, meant))
+  is_local = model.urge(at_home, meant) > model.urge(in_park, meant)
+    and model.percent(at_home, meant) >= max(50, 2 * model.percent(in_park, meant))
   expect is_local
     == (lines[2] == "    Pip thinks that {meant.doing} is something that pays {home.within}.")
   tempted = odds(model, Scene { ..in_park, sight: :squirrel }, meant)
