@@ -91,6 +91,20 @@ test "a word that was taught in two places, for two actions, is reported by its 
   ]
 }
 
+test "she says that her odds for a word leave out the day's belonging" {
+  var mind = Mind()
+  mind.pay_for(:sit, Scene { place: :kitchen, word: "zib" })
+  for _ in 0..3 {
+    mind.pay_for(:down, Scene { place: :lounge, details: [:hat] })
+  }
+
+  with_hat = Scene { place: :kitchen, word: "zib", details: [:hat] }
+  expect insight.forecast(mind, with_hat.cues(), :sit).percent == 69
+  lines = report("Pip", mind, ["zib"])
+  expect lines[5].starts_with("    Odds that it will sit: 92% in the kitchen")
+  expect lines[1].contains("belonging")
+}
+
 fn odds(model: Model, noticed: Scene, action: Action) -> Text {
   percent = model.percent(noticed, action)
   if percent < 1 { "under 1%" } else if percent > 99 { "over 99%" } else { "{percent}%" }
