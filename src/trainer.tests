@@ -163,6 +163,33 @@ test "what she says of a word is what the plain model believes" (lessons: Lesson
     == "    Odds that it will {meant.verb}: {odds(model, at_home, meant)} {home.within}, {odds(model, in_park, meant)} in the park, {tempted} there with a squirrel."
 }
 
+test "her odds for a word hold in every scene that her heading allows" (
+  lessons: Lessons,
+  setting: Setting,
+) {
+  (mind, model) = taught(lessons)
+  drawn = setting.scene()
+  word = drawn.word else "zib"
+  lines = report("Pip", mind, [word])
+  quoted = lines.first_where(line => line.starts_with("    Odds that")) else return
+  heading = lines[1]
+  allowed = Scene {
+    place: drawn.place,
+    word,
+    lure: if heading.contains("lure") { none } else { drawn.lure },
+    sight: if heading.contains("distraction") { none } else { drawn.sight },
+    details: drawn.details.filter(detail => {
+      not heading.contains(if detail == :pouch { "pouch" } else { "belonging" })
+    }),
+  }
+
+  action =
+    Action.all.first_where(each => quoted.contains("will {each.verb}:")) else panic("{quoted}")
+  for place in Place.all.filter(each => quoted.contains(each.within)) {
+    expect quoted.contains(" {odds(model, Scene { ..allowed, place }, action)} {place.within}")
+  }
+}
+
 fn line_for(model: Model, cue: Cue, action: Action) -> Text {
   (now, born) = (model.strength(cue, action), Model().strength(cue, action))
   origin: Text = if born == 0 {
