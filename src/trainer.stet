@@ -26,7 +26,7 @@ pub fn report(name: Str, mind: Mind, words: [Text]) -> List<Text> {
   beliefs = insight.beliefs(mind)
   var lines: List<Text> = [
     "",
-    "Words (the numbers are strengths, and the odds are with no pouch or lure)",
+    "Words (the numbers are strengths, and the odds are with no lure, no pouch or other belonging, and no distraction unless one is named)",
   ]
   if words.is_empty() { lines.push("  You haven't said a word to {name} yet.") }
   for word in words { lines.append(about_word(name, mind, beliefs, word)) }

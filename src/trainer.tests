@@ -20,7 +20,7 @@ fn pupil() -> Mind {
 test "a report covers words, accidental cues and bad habits" {
   expect report("Pip", pupil(), ["zib", "plop"]) == [
     "",
-    "Words (the numbers are strengths, and the odds are with no pouch or lure)",
+    "Words (the numbers are strengths, and the odds are with no lure, no pouch or other belonging, and no distraction unless one is named)",
     "  \"zib\" means sit (100).",
     "    Said in the kitchen, it also means sit (300).",
     "    Pip thinks that sitting is something that pays in the kitchen.",
