@@ -115,6 +115,16 @@ test "the diary counts what the player saw" (seed: u16) {
   expect game.type_in(["diary 2"]).starts_with("The page is blank.")
 }
 
+test "the diary doesn't put a trick down to a word that the puppy didn't hear" {
+  var game = Game(418)
+  game.type_in(["Pip", "go lounge", "lure sit", "t", "wait", "t"])
+  expect game.type_in(["say zib"]).contains("Pip, too distracted to hear, sits")
+  entry = game.type_in(["t", "home"])
+  expect game.type_in(["rest"]).contains("\"zib\" means nothing to Pip yet.")
+  expect not entry.contains("A first!")
+  expect entry.contains("Too distracted to hear \"zib\", Pip sat once.")
+}
+
 test "the trainer comes every second week, and leaves when you go out" {
   question = each("trainer", "beliefs", "ask kitchen")
   var game = after([])
