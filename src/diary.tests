@@ -1,6 +1,6 @@
 import random
 import ./mind { Memory, Mind }
-import ./model { Word }
+import ./model { Deed, Word }
 import ./outing { Signal, turns_per_outing }
 import ./world { Place, Scene }
 
@@ -63,6 +63,23 @@ test "a feat is a first on one page only, however often the diary is read" {
     "  A first! It sat for \"zib\" alone, and got a treat.",
     "  A first! It sat for \"plop\" alone, and got a treat.",
   ]
+}
+
+// Each deed comes with whether its word was missed, and whether it got a treat.
+test "a word that wasn't heard adds nothing to what the diary says the puppy did for a word" (
+  deeds: List<(Deed, Bool, Bool)>,
+) {
+  events = deeds.map(((deed, is_missed, was_treated)) => {
+    scene = deed.setting.scene()
+    noticed = Scene { ..scene, word: if is_missed { none } else { scene.word } }
+    Event { scene, noticed, action: deed.action, was_treated }
+  })
+
+  heard = events.filter(event => event.noticed.word is not none)
+  expect responses("Pip", events).filter(line => line.starts_with("For "))
+    == responses("Pip", heard)
+  (earlier, later) = (events[..events.size / 2], events[events.size / 2..])
+  expect firsts([], earlier) + firsts(earlier, later) == firsts([], heard)
 }
 
 // What the puppy did in these events, counted plainly, in the order of first appearance.
