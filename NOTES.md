@@ -32,7 +32,8 @@
 **The trainer and the diary**
 - For each word, her report gives its two strongest meanings, its strongest tie to a place, and the odds of its strongest meaning.
 - She says that an action "pays" in that place if the puppy's urge for it is stronger there than in the park, and its odds there are at least 50%, and at least twice those in the park.
-- The diary says "A first!" once for each word and trick: the first time that the trick follows the word, with no lure, and gets a treat.
+- The diary says "A first!" once for each word and trick: the first time that the puppy hears the word, does the trick with no lure, and gets a treat.
+- The diary counts the turns on which a word was missed apart from those on which it was heard.
 
 **The weeks**
 - A week has two outings of eight turns. Leftover treats are kept. A lure needs a treat in stock, but doesn't use it up.

@@ -76,6 +76,9 @@ fn responses(name: Str, events: [Event]) -> List<Text> {
 
 fn occasion(event: Event) -> Text {
   match (event.scene.word, event.scene.lure) {
+    (some(word), some(trick)) if event.missed_word() =>
+      "Lured to {trick.verb}, but too distracted to hear \"{word}\""
+    (some(word), none) if event.missed_word() => "Too distracted to hear \"{word}\""
     (some(word), some(trick)) => "For \"{word}\" with a lure to {trick.verb}"
     (some(word), none) => "For \"{word}\" alone"
     (none, some(trick)) => "Lured to {trick.verb}"
@@ -94,7 +97,8 @@ fn distractions(events: [Event]) -> List<Text> {
   sentences
 }
 
-// The first time that a trick follows a word with no lure, and earns a treat, is worth a line.
+// The first time that a trick follows a word that's heard, with no lure, and earns a treat, is
+// worth a line.
 fn firsts(earlier: [Event], events: [Event]) -> List<Text> {
   var known = Set.of(earlier.filter_map(event => feat(event))), sentences = List<Text>()
   for (word, trick) in events.filter_map(event => feat(event)) {
@@ -111,7 +115,7 @@ fn feat(event: Event) -> (Text, Action)? {
     return none
   }
 
-  (try event.scene.word, event.action)
+  (try event.noticed.word, event.action)
 }
 
 fn payments(events: [Event]) -> Text {

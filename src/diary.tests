@@ -99,12 +99,19 @@ fn plain_facts(events: [Event], edit feats: Set<Text>) -> Set<Text> {
   var facts = Set<Text>()
   for event in events {
     Scene { word, lure, sight, .. } = event.scene
-    alike = counted(events.filter(other => other.scene.word == word and other.scene.lure == lure))
-    facts.add(match (word, lure) {
-      (none, none) => "  Unasked, Pip {alike}."
-      (none, some(trick)) => "  Lured to {trick.verb}, Pip {alike}."
-      (some(said), none) => "  For \"{said}\" alone, Pip {alike}."
-      (some(said), some(trick)) => "  For \"{said}\" with a lure to {trick.verb}, Pip {alike}."
+    heard = event.noticed.word
+    alike = counted(events.filter(other => {
+      other.scene.word == word and other.noticed.word == heard and other.scene.lure == lure
+    }))
+
+    facts.add(match (word, heard, lure) {
+      (none, _, none) => "  Unasked, Pip {alike}."
+      (none, _, some(trick)) => "  Lured to {trick.verb}, Pip {alike}."
+      (_, some(said), none) => "  For \"{said}\" alone, Pip {alike}."
+      (_, some(said), some(trick)) => "  For \"{said}\" with a lure to {trick.verb}, Pip {alike}."
+      (some(said), none, none) => "  Too distracted to hear \"{said}\", Pip {alike}."
+      (some(said), none, some(trick)) =>
+        "  Lured to {trick.verb}, but too distracted to hear \"{said}\", Pip {alike}."
     })
 
     if sight is some(met) {
@@ -113,7 +120,7 @@ fn plain_facts(events: [Event], edit feats: Set<Text>) -> Set<Text> {
     }
 
     is_trick = event.action is :sit | :down | :come | :heel
-    if word is some(said) and lure is none and is_trick and event.was_treated {
+    if heard is some(said) and lure is none and is_trick and event.was_treated {
       feat = "  A first! It {event.action.did} for \"{said}\" alone, and got a treat."
       if feats.add(feat) { facts.add(feat) }
     }

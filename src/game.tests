@@ -87,29 +87,37 @@ test "training lasts twelve weeks" {
 }
 
 test "the diary counts what the player saw" (seed: u16) {
-  var game = Game(seed), seen = Map<Action, Int>()
+  var game = Game(seed), seen = Map<(Bool, Action), Int>()
   game.type_in(["Pip", "go kitchen"])
   for _ in 0..8 {
     told = game.type_in(["say zib"])
     for action in Action.all {
       if told.contains(" {action.verb.cut(' ').0}{if action == :snatch { "es" } else { "s" }}") {
-        seen.increment(action)
+        seen.increment((told.contains("too distracted to hear"), action))
       }
     }
   }
 
   entry = game.type_in(["home", "diary 1"])
   expect seen.values().sum() == 8
-  response = entry.cut_text("For \"zib\" alone, Pip").1 else panic("the word is in the diary")
-  for action in Action.all {
-    phrase = match seen.get(action) else 0 {
-      0 => ""
-      1 => "once"
-      2 => "twice"
-      count => "{count} times"
+  for was_missed in [false, true] {
+    opening = if was_missed {
+      "Too distracted to hear \"zib\", Pip"
+    } else {
+      "For \"zib\" alone, Pip"
     }
 
-    expect response.cut('.').0.contains("{action.did} {phrase}") == seen.has(action)
+    response = entry.cut_text(opening).1 else ""
+    for action in Action.all {
+      phrase = match seen.get((was_missed, action)) else 0 {
+        0 => ""
+        1 => "once"
+        2 => "twice"
+        count => "{count} times"
+      }
+
+      expect response.cut('.').0.contains("{action.did} {phrase}") == seen.has((was_missed, action))
+    }
   }
 
   expect game.type_in(["diary 2"]).starts_with("The page is blank.")
