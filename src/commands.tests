@@ -18,6 +18,8 @@ test "a word is the same however it's typed" {
   expect command("say ÉCOUTE") == command("say e\u{301}coute")
 }
 
+expect command("say “zib”") == command("say zib")
+
 test "a word that's also a command needs say" {
   expect command("home") == :home
   expect command("say home") == :signal(Signal { word: "home" })
