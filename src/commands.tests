@@ -20,6 +20,30 @@ test "a word is the same however it's typed" {
 
 expect command("say “zib”") == command("say zib")
 
+test "no language's quotes count, wherever a word can be typed" {
+  (open, close) = each(
+    ("\"", "\""),
+    ("'", "'"),
+    ("“", "”"),
+    ("‘", "’"),
+    ("„", "“"),
+    ("‚", "‘"),
+    ("\u{201f}", "”"),
+    ("\u{201b}", "’"),
+    ("«", "»"),
+    ("‹", "›"),
+    ("「", "」"),
+    ("『", "』"),
+    ("\u{ff02}", "\u{ff02}"),
+    ("\u{ff07}", "\u{ff07}"),
+  )
+  start = each("", "say ", "lure sit ", "ask ", "ask say ")
+  ending = each("", "!", "...", "…")
+  expect command("{start}{open}Zib{ending}{close}") == command("{start}zib")
+  expect command("say {open}don’t{close}") == :signal(Signal { word: "don’t" })
+  expect command("say {open}{close}") fails Refusal { .. }
+}
+
 test "a word that's also a command needs say" {
   expect command("home") == :home
   expect command("say home") == :signal(Signal { word: "home" })
