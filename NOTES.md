@@ -42,6 +42,6 @@
 - The walk has eight stages, with one try each, and no treats, lures, pouch or other belongings. Enter does nothing there, so that a stage isn't lost by accident.
 
 **Typing**
-- A word is anything without spaces. Case doesn't count, and nor do quotes or `! ? . ,` at its ends.
+- A word is anything without spaces. Case doesn't count, and nor do quotes, straight or not, or `! ? . , …` at its ends.
 - A word that has been said on an outing can be typed alone, unless it's also a command.
 - The game ends with exit code 0 on `quit` or at the end of input, 1 if input can't be read, and 2 for a bad option.

@@ -88,9 +88,14 @@ fn printable_words(line: Str) -> List<Text> {
 }
 
 // To a puppy, Zib! and "zib" are the same sound.
-fn unpunctuated(word: Str) -> Text { word.trim_chars(punctuation) }
+fn unpunctuated(word: Str) -> Text {
+  unicode.trim_where(word, c => is_quote(c) or c is '!' | '?' | '.' | ',' | '…')
+}
 
-const punctuation = ascii_set("\"'!?.,")
+// Straight, curly, angled, cornered or full-width.
+fn is_quote(c: Char) -> Bool {
+  c is '"' | '\'' | '‘'..='\u{201f}' | '«' | '»' | '‹' | '›' | '「'..='』' | '\u{ff02}' | '\u{ff07}'
+}
 
 fn parse_word(typed: Str) -> Text {
   word = unpunctuated(typed)
