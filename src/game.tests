@@ -202,6 +202,12 @@ test "choosing a command as a word brings one warning" {
   expect not game.type_in(["say zib"]).contains("always type")
 }
 
+test "the lounge is still an answer to where you'll go, when it's also your word" {
+  var game = after(["go kitchen", "say lounge", "home"])
+  expect game.type_in(["lounge"]).contains("The lounge is all cushions")
+  expect game.type_in(["lounge"]).starts_with("You say \"lounge\".")
+}
+
 // A player who types anything. A turn comes with its outing and its treat, so that games get far.
 type Move = turn(Place, Action?, Bool, Bool) | other(Keyword) | rest_for(u8) | noise(Text)
 
