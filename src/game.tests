@@ -208,6 +208,20 @@ test "the lounge is still an answer to where you'll go, when it's also your word
   expect game.type_in(["lounge"]).starts_with("You say \"lounge\".")
 }
 
+test "whatever your word is, each answer that the prompt offers does what it would without it" {
+  word = each(Place.all.map(place => place.name) + ["go", "rest", "home", "trainer", "zib"])
+  var game = after(["go kitchen", "say {word}", "home"])
+  game.type_in(["rest"; 7])
+  offered = game.prompt()[1].cut_text("Where will you go: ").1 else panic("it's at home")
+  for answer in offered.trim_suffix("?").split_text(", ") {
+    var short = copy game, long = copy game
+    expect short.type_in([answer]) == long.type_in(["go {answer}"])
+    expect short.phase is :out(outing) and outing.place.name == answer
+  }
+
+  expect game.type_in(["say {word}"]) == "You aren't on an outing."
+}
+
 // A player who types anything. A turn comes with its outing and its treat, so that games get far.
 type Move = turn(Place, Action?, Bool, Bool) | other(Keyword) | rest_for(u8) | noise(Text)
 
