@@ -43,5 +43,5 @@
 
 **Typing**
 - A word is anything without spaces. Case doesn't count, and nor do quotes, straight or not, or `! ? . , …` at its ends.
-- A word that has been said on an outing can be typed alone, unless it's also a command.
+- A word that has been said on an outing can be typed alone, unless it's also a command. At home, a place's name always means the place.
 - The game ends with exit code 0 on `quit` or at the end of input, 1 if input can't be read, and 2 for a bad option.

@@ -27,8 +27,9 @@ pub data Refusal { message: Text }
 pub fn refusal(message: Str) -> Refusal { Refusal { message } }
 
 // A word in `known_words` can be said by itself, unless it's also a command. A new word needs
-// "say", so that a typing slip doesn't cost a turn.
-pub fn parse(line: Str, known_words: [Text]) -> Command {
+// "say", so that a typing slip doesn't cost a turn. At home no word can be said, so a place's name
+// always means the place.
+pub fn parse(line: Str, known_words: [Text], is_home: Bool = false) -> Command {
   claim if succeeds { result is not :name(_) }
 
   words = split(line)
@@ -54,6 +55,7 @@ pub fn parse(line: Str, known_words: [Text]) -> Command {
     ["ask", ..] => :ask(parse_scene(words[1..], known_words))
     ["help"] | ["?"] => :help
     ["quit"] => :quit
+    [word] if is_home and Place.from_name(word) is some(place) => :go(place)
     [word] if known_words.has(unpunctuated(word)) => :signal(Signal { word: unpunctuated(word) })
     [word] if Place.from_name(word) is some(place) => :go(place)
     else =>

@@ -72,7 +72,12 @@ fn Game.answer(edit self, line: Str) -> List<Text> {
   // A line that's refused costs nothing.
   claim if fails { identical(self, old self) }
 
-  command = if @phase is :naming { commands.parse_name(line) } else { commands.parse(line, @words) }
+  command = if @phase is :naming {
+    commands.parse_name(line)
+  } else {
+    commands.parse(line, @words, is_home: @phase is :home)
+  }
+
   var reply = @obey(command)
   if command is not :quit { reply.append(@prompt()) }
   reply
