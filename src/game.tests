@@ -182,6 +182,12 @@ test "the walk has no treats, lures or trainer, and Enter doesn't waste a stage"
   expect game.phase == before.phase and game.mind.treats_eaten == 0
 }
 
+test "there's no pouch or pocket to put treats in, once the walk has begun" {
+  var game = after(["rest"; 12])
+  game.type_in(List.filled(each(0, 8), "wait"))
+  expect game.type_in([each("pouch", "pocket")]) == "The twelve weeks are over."
+}
+
 test "after eight stages come the ending, the trainer's reasons and the diary's last page" {
   var game = after(["rest"; 12])
   expect game.type_in(["say zib"; 7]).contains("[8 of 8]")
