@@ -90,6 +90,11 @@ fn Game.obey(edit self, command: Command) -> List<Text> {
   // Only a treat teaches.
   claim command is :treat or identical(@mind.links, old @mind.links)
 
+  // Once the walk has begun, all that the player can change is what they say at a stage.
+  claim if old @phase is :walking(_) | :finished(_) {
+    command is :signal(_) | :quit or identical(self, old self)
+  }
+
   match command {
     :name(name) => @meet(name)
     :blank => @carry_on()
