@@ -248,6 +248,8 @@ fn Game.treat(edit self) -> List<Text> {
 }
 
 fn Game.carry_treats(edit self, has_pouch: Bool) -> List<Text> {
+  if @phase is :walking(_) | :finished(_) { fail refusal("The twelve weeks are over.") }
+
   @has_pouch = has_pouch
   if has_pouch {
     return ["The treats are in the pouch on your belt: quick to reach, and easy to see."]

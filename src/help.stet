@@ -41,8 +41,9 @@ pub fn lines() -> List<Text> {
     "  trainer           hear her report again",
     "  beliefs           list everything that the puppy believes",
     "  ask ...           see what it would do, and why: ask zib garden squirrel",
-    "At any time",
+    "At any time before the walk",
     "  pouch, pocket     carry treats in view, or hidden but slower to reach",
+    "At any time",
     "  diary WEEK        reread a week, or leave WEEK out for all of them",
     "  help, quit",
     "You get {treats_per_week} treats a week, and keep any that are left. A lure needs a treat in your hand, but doesn't use it up.",
