@@ -79,3 +79,8 @@ test "a question for the trainer is about the park, unless it says otherwise" {
   expect command("ask say dog lure sit hat pouch")
     == :ask(Scene { place: :park, details: [:hat, :pouch], word: "dog", lure: :sit })
 }
+
+test "a question about one word is understood, though another of your words is \"in\"" {
+  expect parse("ask in the garden with zib", ["in", "zib"])
+    == :ask(Scene { place: :garden, word: "zib" })
+}
