@@ -84,3 +84,19 @@ test "a question about one word is understood, though another of your words is \
   expect parse("ask in the garden with zib", ["in", "zib"])
     == :ask(Scene { place: :garden, word: "zib" })
 }
+
+test "a question that names a word means the same, whichever other word you've used" {
+  other = each(fillers + ["say", "lure", "garden", "squirrel", "hat", "plop"])
+  asked = each("zib", "say zib")
+  at = each(0..=4)
+  var parts: List<Text> = ["about a squirrel", "in the garden", "with my hat on", "and lure sit at"]
+  parts.insert(at, asked)
+  expect parse("ask {parts.join(" ")}", [other, "zib"])
+    == :ask(Scene { place: :garden, sight: :squirrel, details: [:hat], word: "zib", lure: :sit })
+}
+
+test "a small word is your word, if the question has no other" {
+  word = each(fillers)
+  expect parse("ask {word} garden", [word]) == :ask(Scene { place: :garden, word })
+  expect parse("ask {word} garden", []) == :ask(Scene { place: :garden })
+}
