@@ -44,4 +44,5 @@
 **Typing**
 - A word is anything without spaces. Case doesn't count, and nor do quotes, straight or not, or `! ? . , …` at its ends.
 - A word that has been said on an outing can be typed alone, unless it's also a command. At home, a place's name always means the place.
+- In a question for the trainer, the name of a place, a distraction or a belonging means that thing, even if it's also your word. To ask about the word, put `say` before it. If your word is a small one, such as "in", it counts only in a question that names no other.
 - The game ends with exit code 0 on `quit` or at the end of input, 1 if input can't be read, and 2 for a bad option.

@@ -128,6 +128,7 @@ const fillers: List<Text> = ["a", "about", "and", "at", "in", "my", "on", "the",
 // Reads a question for the trainer, such as "zib in the garden with a squirrel".
 fn parse_scene(words: [Text], known_words: [Text]) -> Scene {
   var place: Place? = none, scene = Scene { place: :park }, at = 0
+  var small_word: Text? = none  // one of the player's words that may only be a filler here
   while at < words.size {
     word = unpunctuated(words[at])
     at += 1
@@ -143,14 +144,16 @@ fn parse_scene(words: [Text], known_words: [Text]) -> Scene {
       set_once(edit scene.sight, sight, "distraction")
     } else if Detail.from_name(word) is some(detail) {
       scene.details.push(detail)
-    } else if known_words.has(word) and scene.word is none {
-      scene.word = word
-    } else if not fillers.has(word) {
+    } else if fillers.has(word) {
+      if known_words.has(word) and small_word is none { small_word = word }
+    } else if known_words.has(word) {
+      set_once(edit scene.word, word, "word")
+    } else {
       fail refusal("The trainer doesn't follow \"{word}\". {how_to_ask()}")
     }
   }
 
-  Scene { ..scene, place: place else :park }
+  Scene { ..scene, place: place else :park, word: scene.word else small_word }
 }
 
 fn set_once<T>(edit slot: T?, take value: T, kind: Str) {

@@ -95,6 +95,8 @@ test "a question that names a word means the same, whichever other word you've u
     == :ask(Scene { place: :garden, sight: :squirrel, details: [:hat], word: "zib", lure: :sit })
 }
 
+expect command("ask zib home") fails Refusal { message: "Ask about one word at a time." }
+
 test "a small word is your word, if the question has no other" {
   word = each(fillers)
   expect parse("ask {word} garden", [word]) == :ask(Scene { place: :garden, word })
