@@ -235,6 +235,12 @@ fn Game.treat(edit self) -> List<Text> {
     == (old @phase is :out(_)
       and old @mind.treats_eaten < @calendar.week * 10
       and not (old @mind).recent.is_empty())
+
+  // The puppy really gets it, as one reward.
+  claim if succeeds {
+    Mind.reward.calls.size == 1 and @mind.treats_eaten == old @mind.treats_eaten + 1
+  }
+
   claim before Outing.treat(_, has_pouch, _, _) { has_pouch == old @has_pouch }
 
   has_treats = @treats_left() > 0

@@ -37,6 +37,13 @@ pub fn forecast(mind: Mind, noticed: Set<Cue>, action: Action) -> Forecast {
       and reason.strength == mind.strength(reason.link)
   }
 
+  // No link from something noticed is left out.
+  claim every cue: Cue {
+    if noticed.has(cue) and mind.strength(Link { cue, action }) > 0 {
+      result.reasons.any(reason => reason.link.cue == cue)
+    }
+  }
+
   claim result.urge == mind.urge(noticed, action)
   claim result.urge == whim + result.reasons.sum(reason => reason.strength)
 

@@ -82,6 +82,10 @@ pub fn Walk.mistakes(self) -> List<(Stage, Event)> {
     @events.get(Int(stage)) == event and event.action != stage.wanted
   }
 
+  claim every at, event in @events {
+    if event.action != Stage.all[at].wanted { result.has((Stage.all[at], event)) }
+  }
+
   var mistakes = List<(Stage, Event)>()
   for at, event in @events {
     if event.action != Stage.all[at].wanted { mistakes.push((Stage.all[at], event)) }
