@@ -4,6 +4,10 @@
 - **Can a puppy unlearn something without a treat?** The spec says that it learns only from what it noticed before a reward, so here it can't. Ignoring a habit changes nothing, and neither does time. A habit fades when a treat pays for something else in the same circumstances.
 - **Is anything inborn?** The spec only says that words aren't. Here a puppy is born wanting to chase squirrels, follow food and so on. Those are ordinary associations, which the trainer reports and treats can wear down.
 - **Should a game be saved?** The spec doesn't ask for it, so a game lasts one sitting.
+- **Should moving the treats cost anything?** Here `pouch` and `pocket` take no turn. So a player can keep the treats hidden, type `pouch` just before each `treat`, and have neither the pouch as a cue nor a late treat. The alternative is to choose once for each outing.
+- **Should a treat be late just after a lure?** Here it can be, though the lure was a treat in your hand. The alternative is that it's always prompt, which would favor owners who lure.
+- **Does "more credit" mean for each cue, or in all?** Here it's for each cue. If the puppy sits for a word and a lure, and then sniffs while a treat is late, sitting can gain twice as much in all, since more was noticed with it. The alternative is to share a fixed credit among an action's cues.
+- **Should the trainer's odds allow for the day's belonging?** Here they leave it out, and she says so. Every outing has one, and a trained hat can take 92% down to 69%. The alternative is to quote a range.
 
 ## Rules that must always hold
 1. My puppy learns only when I give it a treat, and only about things that it noticed just before.
@@ -27,7 +31,7 @@
 - A link gains credit × surprise × salience. Salience is 6 for a word in its place, 3 for a lure or the pouch, 2 for a word anywhere, a place or another belonging, and 1 for you or a distraction.
 - Surprise is 1 to 10, and is the same for the whole treat. It's (1,200 − the latest action's lead over its strongest rival) ÷ 120.
 - Each link that earns no credit, from a cue noticed with the latest action, loses a sixth, rounded up.
-- One treat in four from the pocket comes late. The puppy does something else first, which takes no turn and gets the most credit. No word, lure, pouch or distraction is there at that moment.
+- One treat in four from the pocket comes late. The puppy acts once more first, which takes no turn and counts as its latest action. No word, lure, pouch or distraction is there at that moment.
 
 **The trainer and the diary**
 - For each word, her report gives its two strongest meanings, its strongest tie to a place, and the odds of its strongest meaning.
