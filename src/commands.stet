@@ -19,7 +19,10 @@ pub type Command =
   | beliefs
   | ask(Scene)
   | help
-  | quit
+  | request(Request)
+
+// A command that's for the sitting to carry out, and changes nothing in the game.
+pub type Request = | quit
 
 // Why a line did nothing, in words for the player.
 pub data Refusal { message: Text }
@@ -54,7 +57,7 @@ pub fn parse(line: Str, known_words: [Text], is_home: Bool = false) -> Command {
     ["beliefs"] => :beliefs
     ["ask", ..] => :ask(parse_scene(words[1..], known_words))
     ["help"] | ["?"] => :help
-    ["quit"] => :quit
+    ["quit"] => :request(:quit)
     [word] if is_home and Place.from_name(word) is some(place) => :go(place)
     [word] if known_words.has(unpunctuated(word)) => :signal(Signal { word: unpunctuated(word) })
     [word] if Place.from_name(word) is some(place) => :go(place)
@@ -71,7 +74,7 @@ pub fn needs_say(word: Text) -> Bool {
 
 // Reads the answer to the question of the puppy's name.
 pub fn parse_name(line: Str) -> Command {
-  if split(line) == ["quit"] { return :quit }
+  if split(line) == ["quit"] { return :request(:quit) }
   if split(line) == ["help"] { return :help }
   name = printable_words(line).join(" ")
   :name(if name.is_empty() { none } else { name })

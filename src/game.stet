@@ -1,7 +1,7 @@
 // The game from start to finish. It takes a line and answers with paragraphs, and uses no ports.
 import random { Rng }
 import ./calendar { Calendar, Week, last_week, treats_per_week }
-import ./commands { Command, Refusal, refusal }
+import ./commands { Command, Refusal, Request, refusal }
 import ./diary { Diary }
 import ./help
 import ./mind { Link, Mind }
@@ -18,11 +18,10 @@ pub type Game {
   mind: Mind,
   calendar: Calendar = Calendar(),
   diary: Diary = Diary(),
-  name: Text = "Biscuit",
+  pub readonly name: Text = "Biscuit",
   phase: Phase = :naming,
   words: List<Text> = [],  // in the order that they were first said
   has_pouch: Bool = true,
-  pub readonly has_quit: Bool = false,
 }
   // The puppy never eats more treats than the weeks have brought.
   claim @mind.treats_eaten <= @calendar.week * 10
@@ -52,7 +51,10 @@ pub fn Game.new(seed: Int) -> Game { Game { rng: random.new(seed), mind: Mind() 
 
 fn Game.treats_left(self) -> Int { @calendar.treats_supplied() - @mind.treats_eaten }
 
-pub fn Game.play(edit self, line: Str) -> List<Text> {
+// The answer to a line. A refusal has no prompt.
+pub data Reply { paragraphs: List<Text>, prompt: List<Text> = [], request: Request? = none }
+
+pub fn Game.play(edit self, line: Str) -> Reply {
   // Whatever is typed, a belief changes only with a treat, and only if its cue was just noticed.
   claim every link: Link {
     if @mind.strength(link) != (old @mind).strength(link) {
@@ -65,10 +67,10 @@ pub fn Game.play(edit self, line: Str) -> List<Text> {
   // Telling the player of a refusal changes nothing either.
   claim if Game.answer failed _ { identical(self, old self) }
 
-  @answer(line) catch Refusal(refused) { [refused.message] }
+  @answer(line) catch Refusal(refused) { Reply { paragraphs: [refused.message] } }
 }
 
-fn Game.answer(edit self, line: Str) -> List<Text> {
+fn Game.answer(edit self, line: Str) -> Reply {
   // A line that's refused costs nothing.
   claim if fails { identical(self, old self) }
 
@@ -78,9 +80,9 @@ fn Game.answer(edit self, line: Str) -> List<Text> {
     commands.parse(line, @words, is_home: @phase is :home)
   }
 
-  var reply = @obey(command)
-  if command is not :quit { reply.append(@prompt()) }
-  reply
+  paragraphs = @obey(command)
+  request: Request? = if command is :request(asked) { asked } else { none }
+  Reply { paragraphs, prompt: @prompt(), request }
 }
 
 fn Game.obey(edit self, command: Command) -> List<Text> {
@@ -92,7 +94,7 @@ fn Game.obey(edit self, command: Command) -> List<Text> {
 
   // Once the walk has begun, all that the player can change is what they say at a stage.
   claim if old @phase is :walking(_) | :finished(_) {
-    command is :signal(_) | :quit or identical(self, old self)
+    command is :signal(_) or identical(self, old self)
   }
 
   match command {
@@ -110,10 +112,7 @@ fn Game.obey(edit self, command: Command) -> List<Text> {
     :beliefs => @consult(() => trainer.all_beliefs(@name, @mind))
     :ask(scene) => @consult(() => trainer.predict(@name, @mind, scene))
     :help => help.lines()
-    :quit => {
-      @has_quit = true
-      ["{@name} watches the door until you come back."]
-    }
+    :request(_) => []
   }
 }
 

@@ -5,9 +5,9 @@ import ./world { Action, Scene }
 
 // Plays the lines, and returns the last reply.
 fn Game.type_in(edit self, lines: [Str]) -> ignorable Text {
-  var reply = ""
-  for line in lines { reply = @play(line).join("\n") }
-  reply
+  var reply = Reply { paragraphs: [] }
+  for line in lines { reply = @play(line) }
+  (reply.paragraphs + reply.prompt).join("\n")
 }
 
 fn after(lines: [Str]) -> Game {
@@ -26,8 +26,7 @@ test "the puppy is named as typed, or else Biscuit" {
 test "help and quit aren't taken as names" {
   var game = Game(1)
   expect game.type_in(["help"]).starts_with("At home") and game.phase is :naming
-  game.type_in(["quit"])
-  expect game.has_quit
+  expect game.play("quit").request == :quit and game.phase is :naming
 }
 
 test "on an outing, Enter is the same as wait" {

@@ -5,6 +5,7 @@ import unicode
 import unicode/wrapping
 import ./game { Game }
 import ./help
+import ./sitting { Sitting }
 
 const line_width = 79
 
@@ -33,12 +34,14 @@ fn show(paragraphs: [Text]) {
 
 fn main() -> u8 {
   options = cli.read<Options>("puppy") catch e { return cli.report(e) }
-  var game = Game(options.seed else Random.below(Int.max_value())), input = io.stdin()
+  game = Game(options.seed else Random.below(Int.max_value()))
   show(help.opening() + game.prompt())
-  while not game.has_quit {
+
+  var sitting = Sitting(game), input = io.stdin()
+  while not sitting.has_quit {
     read = input.read_line() catch e { return io.report(1, "puppy: {e}") }
     line = read else break
-    if line.utf8() is some(text) { show(game.play(text)) } else { show(["That line isn't UTF-8."]) }
+    show(sitting.play(line))
   }
 
   0
