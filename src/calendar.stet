@@ -1,4 +1,5 @@
 // The twelve weeks, and what each one brings.
+import bytes { Bytes }
 import ./world { Place }
 
 pub const last_week = 12
@@ -11,6 +12,8 @@ pub type Calendar {
   pub readonly week: Week = 1,
   pub readonly outings_left: Size = outings_per_week,
 }
+
+pub Calendar is Bytes
 
 pub fn Calendar.new() -> Calendar { Calendar {} }
 

@@ -1,10 +1,13 @@
 // The owner's diary. It's written from what could be seen, and never looks into the puppy's mind.
+import bytes { Bytes }
 import ./outing { Event, Outing }
 import ./story { listed }
 import ./walk { Stage, Walk }
 import ./world { Action }
 
 pub type Diary { outings: List<Outing> = [] }
+
+pub Diary is Bytes
 
 pub fn Diary.new() -> Diary { Diary {} }
 

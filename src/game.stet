@@ -1,4 +1,5 @@
 // The game from start to finish. It takes a line and answers with paragraphs, and uses no ports.
+import bytes { Bytes }
 import random { Rng }
 import ./calendar { Calendar, Week, last_week, treats_per_week }
 import ./commands { Command, Refusal, Request, refusal }
@@ -34,14 +35,18 @@ pub type Game {
   }
   // A word means nothing unless it has been said on an outing. So the trainer, who reports on
   // `words`, leaves out none that has a meaning.
-  claim every link: Link {
-    if @mind.strength(link) > 0 { uses_only(@words, link.cue) }
+  // allow(slow-guard): loading tests this, and a game has too few turns for more than 192 words
+  claim every link, strength in @mind.links {
+    if strength > 0 { uses_only(@words, link.cue) }
   }
   claim if @phase is :out(outing) {
     every event in outing.events {
       if event.scene.word is some(word) { @words.has(word) }
     }
   }
+
+// All of a game is saved, luck included.
+pub Game is Bytes { is_saved = true }
 
 spec fn uses_only(words: [Text], cue: Cue) -> Bool {
   if cue is :word(word) | :word_in(word, _) { words.has(word) } else { true }

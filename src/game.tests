@@ -1,5 +1,6 @@
 import ./model { Model, strengths_in }
 import ./outing { Event }
+import ./snapshot
 import ./walk { Stage }
 import ./world { Action, Scene }
 
@@ -317,6 +318,18 @@ test "whatever is typed, the puppy learns what the plain model would from the sa
     }
 
     expect strengths_in(game.mind) == model.strengths
+  }
+}
+
+test "whatever is typed, a game that's loaded before each line replies as one that never stopped" (
+  seed: u16,
+  moves: List<Move>,
+) {
+  var steady = Game(seed), contents = snapshot.encode(steady)
+  for line in moves.flat_map(move => move.lines("zib")) {
+    var loaded = snapshot.decode(contents) else panic("a saved game loads")
+    expect loaded.prompt() == steady.prompt() and loaded.play(line) == steady.play(line)
+    contents = snapshot.encode(loaded)
   }
 }
 

@@ -1,4 +1,5 @@
 // The puppy's mind: links from cues to actions, which are all that its choices depend on.
+import bytes { Bytes }
 import ./world { Action, Cue, Place, Scene, Sight }
 
 // The urge that a puppy has to do anything at all, for no reason.
@@ -33,6 +34,8 @@ pub type Mind {
   claim every method {
     @treats_eaten > old @treats_eaten or identical(@links, old @links)
   }
+
+pub Mind is Bytes
 
 pub fn Mind.new() -> Mind {
   // No word is inborn.

@@ -1,4 +1,5 @@
 // One outing: what turns up, what the puppy notices of it, and what it does.
+import bytes { Bytes }
 import random { Rng }
 import ./mind { Link, Memory, Mind }
 import ./world { Action, Cue, Detail, Place, Scene, Sight }
@@ -28,6 +29,8 @@ pub type Outing {
     @week == old @week and @place == old @place and @quirk == old @quirk
   }
 
+pub Outing is Bytes
+
 // The scene is in the outing's place, with the day's belonging, and with the pouch only if it's
 // worn.
 pub spec fn Outing.is_setting_of(self, scene: Scene, has_pouch: Bool) -> Bool {
@@ -45,7 +48,7 @@ pub spec fn Outing.is_fresh_in(self, mind: Mind) -> Bool {
       event = @events[@events.size - 1 - age]
       not event.was_treated
         and memory.action == event.action
-        and every cue: Cue { memory.noticed.has(cue) == event.noticed.offers(cue) }
+        and event.noticed.offers_just(memory.noticed)
     }
 }
 

@@ -1,4 +1,5 @@
 // The walk through the park, where the puppy has only the player's word and what it has learned.
+import bytes { Bytes }
 import random { Rng }
 import ./calendar { last_week }
 import ./mind { Mind }
@@ -58,6 +59,8 @@ pub type Walk { pub readonly events: List<Event> = [] }
       and event.noticed == event.scene
       and not event.was_treated
   }
+
+pub Walk is Bytes
 
 pub fn Walk.new() -> Walk { Walk {} }
 

@@ -105,6 +105,20 @@ pub spec fn Scene.offers(self, cue: Cue) -> Bool {
   }
 }
 
+// These are all the cues that it offers, and no others. It's spelled out so that loading a game can
+// test it.
+pub spec fn Scene.offers_just(self, cues: Set<Cue>) -> Bool {
+  claim result == every cue: Cue { cues.has(cue) == @offers(cue) }
+
+  (every cue in cues { @offers(cue) })
+    and cues.has(:you)
+    and cues.has(:place(@place))
+    and (if @sight is some(sight) { cues.has(:sight(sight)) })
+    and (every detail in @details { cues.has(:detail(detail)) })
+    and (if @lure is some(trick) { cues.has(:lure(trick)) })
+    and (if @word is some(word) { cues.has(:word(word)) and cues.has(:word_in(word, @place)) })
+}
+
 pub fn Scene.cues(self) -> Set<Cue> {
   var cues = Set<Cue>()
   cues.add(:you)
