@@ -22,7 +22,7 @@ pub type Command =
   | request(Request)
 
 // A command that's for the sitting to carry out, and changes nothing in the game.
-pub type Request = | quit
+pub type Request = save(file: Text?) | quit
 
 // Why a line did nothing, in words for the player.
 pub data Refusal { message: Text }
@@ -57,6 +57,8 @@ pub fn parse(line: Str, known_words: [Text], is_home: Bool = false) -> Command {
     ["beliefs"] => :beliefs
     ["ask", ..] => :ask(parse_scene(words[1..], known_words))
     ["help"] | ["?"] => :help
+    ["save"] => :request(:save(none))
+    ["save", ..] => :request(:save(after_first_word(line)))
     ["quit"] => :request(:quit)
     [word] if is_home and Place.from_name(word) is some(place) => :go(place)
     [word] if known_words.has(unpunctuated(word)) => :signal(Signal { word: unpunctuated(word) })
@@ -82,6 +84,12 @@ pub fn parse_name(line: Str) -> Command {
 
 // The line's words, in lower case.
 fn split(line: Str) -> List<Text> { printable_words(unicode.name_key(line)) }
+
+// The rest of the line as it was typed, with its capitals and inner spaces.
+fn after_first_word(line: Str) -> Text {
+  trimmed = unicode.trim(line)
+  unicode.trim(trimmed[unicode.split_where(trimmed, c => c.is_space())[0].size..])
+}
 
 fn printable_words(line: Str) -> List<Text> {
   words = unicode.split_where(line, c => c.is_space()).filter(word => not word.is_empty())

@@ -12,6 +12,15 @@ expect command("wait") == :signal(Signal {})
 expect command("lure down") == :signal(Signal { lure: :down })
 expect command("lure down plop") == :signal(Signal { word: "plop", lure: :down })
 
+expect command("Save ") == :request(:save(none)) and needs_say("save")
+expect command("say save") == :signal(Signal { word: "save" })
+
+test "a file's name is the rest of the line, as it was typed" {
+  name = each("p", "Pip  One", "d/Pip's \"best\"!", "save", "E\u{301}coute")
+  space = each(" ", "  \t", "\u{3000}")
+  expect command("{space}SAVE{space}{name}{space}") == :request(:save(name))
+}
+
 test "a word is the same however it's typed" {
   expect command(each("say zib", "say \"Zib!\"", "zib", "ZIB!")) == :signal(Signal { word: "zib" })
   expect command(each("say 'zib'", "say zib?", "zib...", "zib,")) == :signal(Signal { word: "zib" })
@@ -68,6 +77,7 @@ test "slips are refused" {
     "diary 0",
     "diary 13",
     "say a\u{1b}b",
+    "save a\u{0}b",
   )
   expect command(line) fails Refusal { .. }
 }

@@ -1,4 +1,5 @@
 // The game's instructions.
+import shlex
 import ./calendar { outings_per_week, treats_per_week }
 
 pub fn opening() -> List<Text> {
@@ -21,6 +22,7 @@ pub fn first_advice(name: Str) -> List<Text> {
     "  lure sit zib    say \"zib\", and tempt the puppy to sit",
     "  treat           if it sat",
     "  say zib         later on, see whether the word works alone",
+    "  save FILE       keep the game in a file, and come back to it another day",
     "Type help for the rest.",
   ]
 }
@@ -46,6 +48,22 @@ pub fn lines() -> List<Text> {
     "At any time",
     "  diary WEEK        reread a week, or leave WEEK out for all of them",
     "  help, quit",
+    "Once the puppy has a name",
+    "  save FILE         keep the game in a new file, which then updates itself.",
+    "                    To come back, start the game with --load FILE",
+    "  save              see where the game is kept",
     "You get {treats_per_week} treats a week, and keep any that are left. A lure needs a treat in your hand, but doesn't use it up.",
   ]
 }
+
+// Begins a line that's meant to be copied to a shell, and so mustn't be wrapped.
+pub const load_option = "  --load "
+
+pub fn coming_back(news: Str, file: Str) -> List<Text> {
+  // A name that begins with a dash would be taken for an option.
+  argument = shlex.quote(if file.starts_with("-") { "./{file}" } else { file })
+  ["{news} To come back, start the game with:", "{load_option}{argument}"]
+}
+
+expect coming_back("", "Pip  One")[1] == "  --load 'Pip  One'"
+expect coming_back("", "-p")[1] == "  --load ./-p"

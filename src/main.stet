@@ -19,6 +19,7 @@ Options is cli.Cli { seed as "--seed N" }
 // Wraps a paragraph that's too wide, and keeps its indent.
 fn rows(paragraph: Str) -> List<Text> {
   if unicode.display_width(paragraph) <= line_width { return [paragraph] }
+  if paragraph.starts_with(help.load_option) { return [paragraph] }
 
   indent = paragraph[..paragraph.size - paragraph.trim_start().size]
   wrapping

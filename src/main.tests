@@ -5,6 +5,8 @@ fn with_tool(scene: fn()) { scenarios.run(main, autostart: false, scene) }
 
 expect rows("  {"word ".repeat(20)}") == ["  {"word ".repeat(14)}word", "  {"word ".repeat(4)}word"]
 
+expect rows(help.coming_back("", "a  b/".repeat(20))[1]) == ["  --load '{"a  b/".repeat(20)}'"]
+
 test "each line is answered before the next is read" with scenarios {
   with_tool(() => {
     process = start_command("--seed 1", has_terminal: true)

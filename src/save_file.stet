@@ -1,4 +1,4 @@
-// The file that a game is kept in. This is the only module that touches files.
+// The file that a game is kept in. This is the only module that changes files.
 //
 // A save writes a draft and renames it, so the file is always whole. The lock that keeps other
 // programs out is on the file itself, and each draft is locked before it takes the name. With
@@ -100,5 +100,14 @@ fn fill_and_rename(draft: io.File, path: Path, contents: [u8], replacing: Stat?)
   // On a failing disk, a rename that reports an error may still have happened.
   if outcome is not :done and not has_name(draft, path) {
     fail io.error(path, if outcome is :failed(reason) { reason } else { :other })
+  }
+}
+
+// Why a call failed, in words for the player.
+pub fn explain(error: io.Error) -> Text {
+  match error.reason {
+    :exists => "something else is already there"
+    :busy => "another running program has it open"
+    else => "{error.reason}"
   }
 }

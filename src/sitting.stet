@@ -1,21 +1,77 @@
-// One run of the program: a game, and what the player asks for that's outside it.
+// One run of the program: a game, the file that it's kept in, and the way out.
+import io
+import ./commands { Refusal, Request, refusal }
 import ./game { Game, Reply }
+import ./help
+import ./save_file { SaveFile }
+import ./snapshot
 
-pub type Sitting { game: Game, pub readonly has_quit: Bool = false }
+pub type Sitting { game: Game, file: SaveFile? = none, pub readonly has_quit: Bool = false }
+
+// Whether the game as it stands is in a file. Each text is that file's name.
+type Keeping = no_file | saved(Text) | failed(Text, io.Error)
 
 pub fn Sitting.new(take game: Game) -> Sitting { Sitting { game } }
 
+// The game is saved before this returns, so the player never sees what a kill could lose.
 pub fn Sitting.play(edit self, line: [u8]) -> List<Text> {
-  reply = if line.utf8() is some(text) {
-    @game.play(text)
-  } else {
-    Reply { paragraphs: ["That line isn't UTF-8."] }
-  }
-
+  reply = @answer(line) catch Refusal(refused) { Reply { paragraphs: [refused.message] } }
+  keeping = @save()
   if reply.request is some(:quit) {
     @has_quit = true
-    return ["{@game.name} watches the door until you come back."]
+    return @farewell(keeping)
   }
 
-  reply.paragraphs + reply.prompt
+  reply.paragraphs + news(keeping, reply.request) + reply.prompt
+}
+
+fn Sitting.answer(edit self, line: [u8]) -> Reply {
+  text = line.utf8() else fail refusal("That line isn't UTF-8.")
+  reply = @game.play(text)
+  if reply.request is some(:save(some(name))) {
+    @move_to(name) catch e { fail refusal(not_saved(name, e)) }
+  }
+
+  reply
+}
+
+// Any earlier file is left as it stood, for another program to load.
+fn Sitting.move_to(edit self, name: Str) {
+  if @file is some(file) and file.is_called(name) { return }
+  @file = SaveFile.create(name, snapshot.encode(@game))
+}
+
+fn Sitting.save(edit self) -> Keeping {
+  edit file = @file else return :no_file
+  file.write(snapshot.encode(@game)) catch e { return :failed(file.name, e) }
+  :saved(file.name)
+}
+
+// A failure is always told of, and anything else only if the player asked.
+fn news(keeping: Keeping, request: Request?) -> List<Text> {
+  match (keeping, request) {
+    (:failed(name, error), _) => [
+      not_saved(name, error),
+      "It will try again after each line. To keep it elsewhere, type save FILE.",
+    ]
+    (:saved(name), some(:save(_))) =>
+      help.coming_back("The game is saved in \"{name}\", and saves itself there as you play.", name)
+    (:no_file, some(:save(_))) => [
+      "This game isn't saved. To start saving, type save FILE. For example: save my puppy",
+    ]
+    else => []
+  }
+}
+
+fn Sitting.farewell(self, keeping: Keeping) -> List<Text> {
+  parting: List<Text> = ["{@game.name} watches the door until you come back."]
+  match keeping {
+    :no_file => parting
+    :saved(name) => parting + help.coming_back("The game is saved.", name)
+    :failed(name, error) => parting + [not_saved(name, error)]
+  }
+}
+
+fn not_saved(name: Str, error: io.Error) -> Text {
+  "The game couldn't be saved in \"{name}\": {save_file.explain(error)}."
 }
