@@ -5,5 +5,5 @@ limits src/main.stet
   may run nothing
   // The player may type any file's name after `save`.
   may edit anything
-  only src/save_file may use system.any_path, files except files.read
+  only src/save_file may use system.any_path, file_details.resolve_link, files except files.read
   only src/save_file, src/main may use files.read

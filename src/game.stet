@@ -163,6 +163,28 @@ fn Game.outing_prompt(self, outing: Outing) -> Text {
   "[Turn {outing.turns_taken + 1} of {turns_per_outing}, {@treats_label()}] {ahead}"
 }
 
+// For a player who has come back. It has only what they've been shown already.
+pub fn Game.reminder(self) -> List<Text> {
+  words = if @words.is_empty() { "none" } else { story.listed(@words.map(word => "\"{word}\"")) }
+  var lines: List<Text> = [
+    "{@name} is overjoyed to see you. It's week {@calendar.week} of {last_week}.",
+    "Your words: {words}.",
+  ]
+  treats: Text =
+    "The treats are in {if @has_pouch { "the pouch on your belt" } else { "your pocket" }}."
+  match @phase {
+    :naming | :home => lines.push(treats)
+    :out(outing) => lines.extend([
+      treats,
+      "You're {outing.place.within}, and you have {outing.quirk.label} today.",
+      story.fresh_in_mind(@mind.recent.map(memory => memory.action)),
+    ])
+    :walking(walk) | :finished(walk) => lines.push(walk.progress())
+  }
+
+  lines
+}
+
 fn Game.meet(edit self, name: Text?) -> List<Text> {
   proved require @phase is :naming
 

@@ -228,6 +228,49 @@ test "whatever your word is, each answer that the prompt offers does what it wou
   expect game.type_in(["say {word}"]) == "You aren't on an outing."
 }
 
+test "the reminder at home has the name, the week, the words and where the treats are" {
+  expect after([]).reminder() == [
+    "Pip is overjoyed to see you. It's week 1 of 12.",
+    "Your words: none.",
+    "The treats are in the pouch on your belt.",
+  ]
+  expect after(["go kitchen", "say zib", "say plop", "home", "pocket", "rest"]).reminder() == [
+    "Pip is overjoyed to see you. It's week 2 of 12.",
+    "Your words: \"zib\" and \"plop\".",
+    "The treats are in your pocket.",
+  ]
+}
+
+test "the reminder on an outing has just the actions that a treat would credit" {
+  turns = each(1..=5)
+  var game = after(["go lounge", "lure sit", "t"])
+  expect game.reminder().last() == "Nothing is fresh in its mind."
+  game.type_in(["lure down", "wait", "lure come", "lure heel", "wait"][..turns])
+  fresh = game.reminder()[4]
+  expect game.reminder().size == 5 and game.type_in(["t"]).contains(". {fresh}\n")
+}
+
+test "the reminder on the walk has the score so far, and no treats" {
+  var game = after([]), right = 0
+  game.train(:kitchen_only)
+  expect game.reminder()[2..] == ["The walk has just begun, so no stages have gone right yet."]
+  for at, stage in Stage.all {
+    if game.type_in(["say {word_for(stage.wanted)}"]).contains(stage.outcome(stage.wanted)) {
+      right += 1
+    }
+
+    expect game.reminder()[2..] == [
+      match at {
+        0 => "On the walk so far, {right} of 1 stage went right."
+        7 => "The walk is over, and {right} of 8 stages went right."
+        else => "On the walk so far, {right} of {at + 1} stages went right."
+      },
+    ]
+  }
+
+  expect 0 < right < 8
+}
+
 // A player who types anything. A turn comes with its outing and its treat, so that games get far.
 type Move = turn(Place, Action?, Bool, Bool) | other(Keyword) | rest_for(u8) | noise(Text)
 

@@ -1,7 +1,34 @@
 // These tests run the real main on a simulated machine.
-import server/scenarios { becomes_true, run_command, start_command }
+import server/scenarios {
+  CommandResult, HostProcess, becomes_true, read_file, read_file_bytes, run_command, start_command,
+  write_file,
+}
 
 fn with_tool(scene: fn()) { scenarios.run(main, autostart: false, scene) }
+
+// Types the lines, which have " / " between them, ends the input and returns all that was shown.
+fn play(arguments: Str, lines: Str) -> Text {
+  input = if lines.is_empty() { "" } else { "{lines.replace(" / ", "\n")}\n" }
+  outcome = run_command(arguments, input: input)
+  expect outcome.exit_code == 0 and outcome.stderr == ""
+  outcome.stdout
+}
+
+// Types a line, and waits for a reply that has this text.
+fn say(process: HostProcess, line: Str, expected: Str) {
+  seen = process.stdout().size
+  process.type_text("{line}\n")
+  expect becomes_true(1s, () => process.stdout()[seen..].contains(expected))
+}
+
+fn kill(process: HostProcess) {
+  process.signal(:kill)
+  expect process.wait_for_exit(1s) is not none
+}
+
+fn refusal_of(file: Str, reason: Str) -> CommandResult {
+  CommandResult { exit_code: 1, stderr: "puppy: can't load {file}: {reason}\n" }
+}
 
 expect rows("  {"word ".repeat(20)}") == ["  {"word ".repeat(14)}word", "  {"word ".repeat(4)}word"]
 
@@ -36,5 +63,95 @@ test "bad bytes are refused, and the game goes on" with scenarios {
 }
 
 test "a bad option exits with 2" with scenarios {
-  with_tool(() => { expect run_command("--seed x").exit_code == 2 })
+  with_tool(() => {
+    _ = play("", "Pip / save p")
+    expect run_command(each("--seed x", "--load", "--load p --seed 3")).exit_code == 2
+  })
+}
+
+test "a game comes back in the middle of an outing, with a reminder" with scenarios {
+  with_tool(() => {
+    left = play("--seed 3", "Pip / save Pip One / go kitchen / lure sit zib / quit / help")
+    expect left.ends_with("To come back, start the game with:\n  --load 'Pip One'\n")
+    reminder = play(`--load "Pip One"`, "")
+    expect reminder == """
+      Pip is overjoyed to see you. It's week 1 of 12.
+      Your words: "zib".
+      The treats are in the pouch on your belt.
+      You're in the kitchen, and you have your jingling keys today.
+      Fresh in its mind: sitting.
+      [Turn 2 of 8, 10 treats] All is quiet.
+
+      """
+    rest = play(`--load "Pip One"`, "treat / home / rest")[reminder.size..]
+    expect rest.contains(`"zib" means sit (50).`) and rest.contains("your treat pouch -> sit (75)")
+    expect play("--seed 3", "Pip / go kitchen / lure sit zib / treat / home / rest").ends_with(rest)
+  })
+}
+
+test "luck is kept, and a kill loses nothing that was shown" with scenarios {
+  with_tool(() => {
+    _ = play("--seed 1", "Pip / pocket / go kitchen / lure sit zib / save p")
+    process = start_command("--load p")
+    say(process, "treat", "9 treats]")
+    expect process.stdout().contains("dig in your pocket, Pip sniffs at the gap under the fridge.")
+    kill(process)
+    expect play("--load p", "treat")
+      .ends_with("9 treats] All is quiet.\nPip hasn't done anything new to reward yet.\n")
+  })
+}
+
+test "a game comes back with the trainer, on the walk and after it" with scenarios {
+  with_tool(() => {
+    _ = play("--seed 3", "Pip / save p / go kitchen / lure sit zib / treat / home / rest")
+    home = play("--load p", "beliefs / diary 1 / {"rest / ".repeat(11)}zib / zib / zib")
+    expect home.contains("19 treats]") and home.contains("Everything that Pip believes")
+    expect home.contains("Diary, week 1: the kitchen, with your jingling keys")
+    expect play("--load p", "").contains("0 of 3 stages went right.\n\n[4 of 8] A sausage rolls")
+    _ = play("--load p", "zib / zib / zib / zib / zib")
+    ended = play("--load p", "trainer / diary")
+    expect ended.contains(`"zib" means sit (50).`) and ended.contains("Diary, the big walk")
+  })
+}
+
+test "a file that isn't a whole game is refused, and left as it was" with scenarios {
+  with_tool(() => {
+    _ = play("", "Pip / save p / go kitchen / wait")
+    good = read_file_bytes("p") else panic("it was saved")
+    var changed = copy good
+    changed[good.size / 2] ^= 1
+    for (contents, reason) in [
+      (copy "milk".bytes, "it isn't a saved game"),
+      (List<u8>(), "it isn't a saved game"),
+      (copy good[..good.size / 2], "it's damaged or cut short"),
+      (changed, "it's damaged or cut short"),
+    ] {
+      write_file("bad", contents)
+      expect run_command("--load bad", input: "wait\n") == refusal_of("bad", reason)
+      expect read_file_bytes("bad") == contents
+    }
+
+    expect run_command("--load missing") == refusal_of("missing", "no such file or folder")
+    expect read_file("missing") is none
+  })
+}
+
+test "a game can't be loaded while another program is playing it" with scenarios {
+  with_tool(() => {
+    busy = refusal_of("p", "another running program has it open")
+    first = start_command("--seed 3")
+    say(first, "Pip\nsave p", "--load p")
+    expect run_command("--load p") == busy
+    say(first, "go kitchen", "[Turn 1 of 8")
+    expect run_command("--load p") == busy
+    say(first, "wait", "[Turn 2 of 8")
+    kill(first)
+
+    second = start_command("--load p")
+    say(second, "help", "At home")
+    expect second.stdout().contains("[Turn 2 of 8") and run_command("--load p") == busy
+    say(second, "save q", "--load q")
+    expect play("--load p", "").contains("[Turn 2 of 8")
+    kill(second)
+  })
 }

@@ -10,8 +10,8 @@ import system { Overwrite, Stat }
 pub type SaveFile {
   pub readonly name: Text,  // as the player gave it
   path: Path,
-  held: io.File,       // open and locked
-  contents: List<u8>,  // as this program last read or wrote them
+  held: io.File,                    // open and locked
+  pub readonly contents: List<u8>,  // as this program last read or wrote them
   is_name_synced: Bool = false,
 }
 
@@ -19,6 +19,15 @@ pub type SaveFile {
 pub fn SaveFile.create(name: Str, contents: [u8]) -> SaveFile fails io.Error {
   path = system.any_path(name)
   SaveFile { name, path, held: publish(path, contents, replacing: none), contents }
+}
+
+// Returns none, without reading the rest, if the file doesn't begin with `header`.
+pub fn SaveFile.open(name: Str, given: Path, header: [u8]) -> SaveFile? fails io.Error {
+  path = file_details.resolve_link(given)  // A save replaces the file, and not a link to it.
+  held = hold(path)
+  if held.read_exact(0, header.size) is not some(start) or start != header { return none }
+  contents = held.read_all()
+  SaveFile { name, path, held, contents }
 }
 
 // Says whether this is the file's name, however it's spelled.

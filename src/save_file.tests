@@ -97,3 +97,22 @@ test "a file is known by any spelling of its name" {
   expect file.is_called("p") and file.is_called("./p")
   expect not file.is_called("q") and not file.is_called("P") and not file.is_called("nowhere/p")
 }
+
+test "a file that's opened through a link is locked and saved where it really is" {
+  io.save("p", "game one")
+  file_details.make_symlink("p", "link")
+  var file = SaveFile.open("link", "link", "game") else panic("it has the header")
+  expect file.contents == "game one".bytes
+  file.write("game two")
+  expect io.read_text("p") == "game two" and file_details.link_target("link") == "p".bytes
+  expect SaveFile.open("p", "p", "game") fails io.Error { reason: :busy, .. }
+}
+
+test "a read-only file opens, but not an unreadable one or a folder" {
+  io.save("p", "game")
+  file_details.chmod("p", 0o444)
+  expect SaveFile.open("p", "p", "game") is not none
+  file_details.chmod("p", 0o200)
+  expect SaveFile.open("p", "p", "game") fails io.Error { reason: :denied, .. }
+  expect SaveFile.open(".", ".", "game") fails io.Error { .. }
+}

@@ -6,12 +6,24 @@ import ./help
 import ./save_file { SaveFile }
 import ./snapshot
 
-pub type Sitting { game: Game, file: SaveFile? = none, pub readonly has_quit: Bool = false }
+pub type Sitting {
+  pub readonly game: Game,
+  file: SaveFile? = none,
+  pub readonly has_quit: Bool = false,
+}
 
 // Whether the game as it stands is in a file. Each text is that file's name.
 type Keeping = no_file | saved(Text) | failed(Text, io.Error)
 
 pub fn Sitting.new(take game: Game) -> Sitting { Sitting { game } }
+
+// Fails with the reason, in words for the player, unless the file holds a whole game.
+pub fn Sitting.load(name: Str, path: Path) -> Sitting fails Refusal {
+  opened = SaveFile.open(name, path, snapshot.header) catch e { fail refusal(save_file.explain(e)) }
+  file = take opened else fail refusal("it isn't a saved game")
+  game = snapshot.decode(file.contents) else fail refusal("it's damaged or cut short")
+  Sitting { game, file }
+}
 
 // The game is saved before this returns, so the player never sees what a kill could lose.
 pub fn Sitting.play(edit self, line: [u8]) -> List<Text> {

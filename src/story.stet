@@ -97,8 +97,13 @@ pub fn treat(name: Str, treat: Treat) -> Text {
     "takes the treat like wages"
   }
 
-  credited = treat.credited.map(action => action.doing).join(", and before that ")
-  "{delay}{name} {reaction}. Fresh in its mind: {credited}."
+  "{delay}{name} {reaction}. {fresh_in_mind(treat.credited)}"
+}
+
+// The latest action is first.
+pub fn fresh_in_mind(actions: [Action]) -> Text {
+  if actions.is_empty() { return "Nothing is fresh in its mind." }
+  "Fresh in its mind: {actions.map(action => action.doing).join(", and before that ")}."
 }
 
 // Joins items as in "a, b and c".

@@ -112,6 +112,15 @@ pub fn Stage.outcome(self, action: Action) -> Str {
   if action == @wanted { triumph(self) } else { mishap(self) }
 }
 
+pub fn Walk.progress(self) -> Text {
+  if @events.is_empty() {
+    return "The walk has just begun, so no stages have gone right yet."
+  }
+
+  opening = if @next_stage() is none { "The walk is over, and" } else { "On the walk so far," }
+  "{opening} {@score()} of {@events.size.with_noun("stage", "stages")} went right."
+}
+
 pub fn Walk.ending(self, name: Str) -> Text {
   verdict = match @score() {
     8 => "On the way out, a stranger asks who your trainer is. {name} leans on your leg, and you find that you can't speak."
