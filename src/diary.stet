@@ -11,6 +11,8 @@ pub Diary is Bytes
 
 pub fn Diary.new() -> Diary { Diary {} }
 
+pub fn Diary.is_empty(self) -> Bool { @outings.is_empty() }
+
 // Adds an outing, and returns its entry.
 pub fn Diary.record(edit self, name: Str, take outing: Outing) -> List<Text> {
   // The diary keeps the outing as it was, and no earlier one is changed or lost.

@@ -56,6 +56,15 @@ pub fn Game.new(seed: Int) -> Game { Game { rng: random.new(seed), mind: Mind() 
 
 fn Game.treats_left(self) -> Int { @calendar.treats_supplied() - @mind.treats_eaten }
 
+// From the first outing until the walk is over, there's something to lose.
+pub fn Game.is_under_way(self) -> Bool {
+  match @phase {
+    :naming | :finished(_) => false
+    :out(_) => true
+    :home | :walking(_) => not @diary.is_empty()
+  }
+}
+
 // The answer to a line. A refusal has no prompt.
 pub data Reply { paragraphs: List<Text>, prompt: List<Text> = [], request: Request? = none }
 

@@ -155,3 +155,29 @@ test "a game can't be loaded while another program is playing it" with scenarios
     kill(second)
   })
 }
+
+test "quit warns until it's typed twice running, but the end of input just leaves" with scenarios {
+  with_tool(() => {
+    told = play("", "Pip / go kitchen / quit / wait / quit / quit / help")
+    expect told.count("type save FILE") == 2 and told.contains("[Turn 2 of 8")
+    expect told.ends_with("Pip watches the door until you come back.\n")
+    expect play("", "Pip / quit / help").ends_with("until you come back.\n")
+    expect not play("", "Pip / go kitchen / wait").contains("isn't saved")
+    expect scenarios.main_host().edit_disk(disk => disk.files.is_empty())
+  })
+}
+
+test "a game whose folder has gone plays on, warns, and can be saved elsewhere" with scenarios {
+  with_tool(() => {
+    host = scenarios.main_host()
+    host.run_function(() => io.make_folders("d"))
+    process = start_command("")
+    say(process, "Pip\nsave d/p\ngo kitchen", "[Turn 1 of 8")
+    host.run_function(() => io.remove_tree("d"))
+    say(process, "wait", "couldn't be saved")
+    say(process, "quit", "isn't saved")
+    say(process, "save q\nquit", "until you come back")
+    expect process.wait_for_exit(1s) == 0
+    expect play("--load q", "").contains("[Turn 2 of 8")
+  })
+}

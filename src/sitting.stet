@@ -9,6 +9,7 @@ import ./snapshot
 pub type Sitting {
   pub readonly game: Game,
   file: SaveFile? = none,
+  has_just_warned: Bool = false,
   pub readonly has_quit: Bool = false,
 }
 
@@ -29,12 +30,16 @@ pub fn Sitting.load(name: Str, path: Path) -> Sitting fails Refusal {
 pub fn Sitting.play(edit self, line: [u8]) -> List<Text> {
   reply = @answer(line) catch Refusal(refused) { Reply { paragraphs: [refused.message] } }
   keeping = @save()
-  if reply.request is some(:quit) {
+  wants_to_quit = reply.request is some(:quit)
+  would_lose_progress = @game.is_under_way() and keeping is not :saved(_)
+  @has_just_warned = wants_to_quit and would_lose_progress and not @has_just_warned
+  if wants_to_quit and not @has_just_warned {
     @has_quit = true
     return @farewell(keeping)
   }
 
-  reply.paragraphs + news(keeping, reply.request) + reply.prompt
+  told = if @has_just_warned { @warning(keeping) } else { news(keeping, reply.request) }
+  reply.paragraphs + told + reply.prompt
 }
 
 fn Sitting.answer(edit self, line: [u8]) -> Reply {
@@ -73,6 +78,15 @@ fn news(keeping: Keeping, request: Request?) -> List<Text> {
     ]
     else => []
   }
+}
+
+fn Sitting.warning(self, keeping: Keeping) -> List<Text> {
+  var lines = List<Text>()
+  if keeping is :failed(name, error) { lines.push(not_saved(name, error)) }
+  lines.push(
+    "Your progress with {@game.name} isn't saved. To keep it, type save FILE. To leave without it, type quit again."
+  )
+  lines
 }
 
 fn Sitting.farewell(self, keeping: Keeping) -> List<Text> {

@@ -96,3 +96,47 @@ test "a save that fails is told of, and tried again after any line at all" {
   io.make_folders("d")
   expect not sitting.play(line).has(failure) and sitting.is_in("d/p")
 }
+
+test "an unsaved quit only warns, from the first outing until the walk is over" {
+  lines: List<Str> = ["rest", "go kitchen", "wait", "home"] + ["rest"; 11] + ["wait"; 8]
+  at = each(0..=lines.size)
+  var sitting = after(lines[..at])
+  told = sitting.type_in(["quit"])
+  if at < 2 or at == lines.size {
+    expect sitting.has_quit and told == "Pip watches the door until you come back."
+  } else {
+    expect not sitting.has_quit and told.contains("isn't saved. To keep it, type save FILE.")
+    expect sitting.type_in(["quit"]) == "Pip watches the door until you come back."
+    expect sitting.has_quit
+  }
+}
+
+test "with no outing at all, quit leaves at once even from the walk" {
+  var sitting = after(["rest"; 12])
+  sitting.type_in(["wait", "quit"])
+  expect sitting.has_quit
+}
+
+test "any line between two quits brings the warning back" {
+  var sitting = after(["go kitchen", "quit"])
+  between = each("wait", "", "help", "save", "save nowhere/p", "zbi")
+  _ = sitting.play(each(copy between.bytes, [0xff]))
+  expect sitting.type_in(["quit"]).contains("type quit again") and not sitting.has_quit
+}
+
+test "quit tries to save first, and warns only if that fails" {
+  io.make_folders("d")
+  var sitting = after(["save d/p", "go kitchen"])
+  io.remove_tree("d")
+  expect sitting.type_in(["quit"]).starts_with("The game couldn't be saved")
+    and not sitting.has_quit
+  if each(false, true) {
+    io.make_folders("d")
+    expect sitting.type_in(["quit"]).ends_with("--load d/p") and sitting.is_in("d/p")
+  } else {
+    expect sitting.type_in(["quit"])
+      .ends_with("couldn't be saved in \"d/p\": no such file or folder.")
+  }
+
+  expect sitting.has_quit
+}
