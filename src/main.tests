@@ -1,4 +1,5 @@
 // These tests run the real main on a simulated machine.
+import tasks
 import server/scenarios {
   CommandResult, HostProcess, becomes_true, read_file, read_file_bytes, run_command, start_command,
   write_file,
@@ -25,6 +26,8 @@ fn kill(process: HostProcess) {
   process.signal(:kill)
   expect process.wait_for_exit(1s) is not none
 }
+
+fn file_names() -> List<Text> { scenarios.main_host().run_function(() => io.list_names(".")) }
 
 fn refusal_of(file: Str, reason: Str) -> CommandResult {
   CommandResult { exit_code: 1, stderr: "puppy: can't load {file}: {reason}\n" }
@@ -179,5 +182,87 @@ test "a game whose folder has gone plays on, warns, and can be saved elsewhere" 
     say(process, "save q\nquit", "until you come back")
     expect process.wait_for_exit(1s) == 0
     expect play("--load q", "").contains("[Turn 2 of 8")
+  })
+}
+
+test "whatever fails, the file holds a whole game, with all that was shown as saved"
+    with scenarios {
+  set_time_limit(120s)
+  with_tool(() => {
+    lines = "lure sit zib / treat / zib / treat / zib"
+    _ = play("--seed 1", "Pip / pocket / go kitchen / save p")
+
+    // What the file holds after each line, when nothing fails.
+    var states: List<List<u8>?> = [read_file_bytes("p")]
+    write_file("steady", states[0] else panic("it was saved"))
+    for line in lines.split_text(" / ") {
+      _ = play("--load steady", line)
+      states.push(read_file_bytes("steady"))
+    }
+
+    names = file_names()
+    var shown = ""
+    simulate(() => {
+      shown = run_command("--load p", input: lines.replace(" / ", "\n")).stdout
+    })
+
+    // Each reply ends with a prompt, and the reminder has one too.
+    replies = shown.split_text("[Turn ").list()
+    var promised = 0
+    for at, reply in replies[..replies.size - 1] {
+      if not reply.contains("couldn't be saved") { promised = at }
+    }
+
+    expect states[promised..].has(read_file_bytes("p"))
+    _ = play("--load p", "wait")
+    expect file_names() == names  // Any draft that was left has gone.
+  })
+}
+
+test "whatever fails, a first save leaves a whole game or no file" with scenarios {
+  set_time_limit(120s)
+  with_tool(() => {
+    _ = play("--seed 1", "Pip / save steady")
+    var shown = ""
+    simulate(() => {
+      shown = run_command("--seed 1", input: "Pip\nsave p\n").stdout
+    })
+
+    expect read_file_bytes("p") == read_file_bytes("steady")
+      or (read_file_bytes("p") is none and not shown.contains("--load p"))
+  })
+}
+
+test "of programs that load one game at the same time, none loses another's turns" with scenarios {
+  set_time_limit(120s)
+  with_tool(() => {
+    _ = play("--seed 1", "Pip / go kitchen / save p")
+    var outcomes = List<CommandResult>()
+    simulate(only: [], () => {
+      outcomes = tasks.map_index(3, _ => run_command("--load p", input: "wait\nwait\n"))
+    })
+
+    (played, refused) =
+      (outcomes.filter(o => o.exit_code == 0), outcomes.filter(o => o.exit_code != 0))
+    expect not played.is_empty() and played.all(o => not o.stdout.contains("couldn't be saved"))
+    expect refused.all(o => o == refusal_of("p", "another running program has it open"))
+    expect play("--load p", "").contains("[Turn {1 + 2 * played.size} of 8")
+  })
+}
+
+test "of two games that are saved under one name at the same time, one is refused" with scenarios {
+  with_tool(() => {
+    names = ["Pip", "Rex"]
+    var outcomes = List<CommandResult>()
+    simulate(only: [], () => {
+      outcomes = tasks.map_index(2, at => run_command("", input: "{names[at]}\nsave p\nrest\n"))
+    })
+
+    kept = play("--load p", "")
+    expect kept.contains("It's week 2 of 12.")
+    for at, outcome in outcomes {
+      expect outcome.stdout.contains("--load p") == kept.starts_with(names[at])
+      expect outcome.stdout.contains("couldn't be saved") != kept.starts_with(names[at])
+    }
   })
 }

@@ -6,6 +6,7 @@
 import file_details
 import io
 import system { Overwrite, Stat }
+import tasks
 
 pub type SaveFile {
   pub readonly name: Text,  // as the player gave it
@@ -81,13 +82,8 @@ fn has_name(file: io.File, path: Path) -> Bool fails io.Error {
 
 // Puts a new file at `path`, as long as what's there is still `replacing`, and returns it locked.
 fn publish(path: Path, contents: [u8], replacing: Stat?) -> io.File fails io.Error {
-  overwrite: Overwrite = if replacing is none { :nothing } else { :writable }
   file_details.with_parent(path, (folder, name) => {
-    draft = match Disk.draft(folder.handle, system.raw_name_bytes(name), overwrite, none) {
-      :ok(handle) => io.File.of(handle, path.display())
-      :failed(reason) => fail io.error(path, reason)
-    }
-
+    draft = new_draft(folder, name, if replacing is none { :nothing } else { :writable })
     fill_and_rename(draft, path, contents, replacing) catch e {
       _ = Disk.unlink(draft.handle)  // If this fails too, the next save removes the draft.
       fail e
@@ -95,6 +91,19 @@ fn publish(path: Path, contents: [u8], replacing: Stat?) -> io.File fails io.Err
 
     draft
   })
+}
+
+// Another program that tries to create a file of this name keeps drafts out until it's refused.
+fn new_draft(folder: io.Folder, name: Str, overwrite: Overwrite) -> io.File fails io.Error {
+  for _ in 0..200 {
+    match Disk.draft(folder.handle, system.raw_name_bytes(name), overwrite, none) {
+      :ok(handle) => return io.File.of(handle, name)
+      :failed(:busy) => _ = tasks.sleep(10ms)
+      :failed(reason) => fail folder.error(name, reason)
+    }
+  }
+
+  fail folder.error(name, :busy)
 }
 
 fn fill_and_rename(draft: io.File, path: Path, contents: [u8], replacing: Stat?) fails io.Error {
