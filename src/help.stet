@@ -59,11 +59,11 @@ pub fn lines() -> List<Text> {
 // Begins a line that's meant to be copied to a shell, and so mustn't be wrapped.
 pub const load_option = "  --load "
 
-pub fn coming_back(news: Str, file: Str) -> List<Text> {
+pub fn coming_back(file: Str) -> List<Text> {
   // A name that begins with a dash would be taken for an option.
   argument = shlex.quote(if file.starts_with("-") { "./{file}" } else { file })
-  ["{news} To come back, start the game with:", "{load_option}{argument}"]
+  ["To come back, start the game with:", "{load_option}{argument}"]
 }
 
-expect coming_back("", "Pip  One")[1] == "  --load 'Pip  One'"
-expect coming_back("", "-p")[1] == "  --load ./-p"
+expect coming_back("Pip  One")[1] == "  --load 'Pip  One'"
+expect coming_back("-p")[1] == "  --load ./-p"

@@ -35,7 +35,7 @@ fn refusal_of(file: Str, reason: Str) -> CommandResult {
 
 expect rows("  {"word ".repeat(20)}") == ["  {"word ".repeat(14)}word", "  {"word ".repeat(4)}word"]
 
-expect rows(help.coming_back("", "a  b/".repeat(20))[1]) == ["  --load '{"a  b/".repeat(20)}'"]
+expect rows(help.coming_back("a  b/".repeat(20))[1]) == ["  --load '{"a  b/".repeat(20)}'"]
 
 test "each line is answered before the next is read" with scenarios {
   with_tool(() => {

@@ -68,7 +68,11 @@ fn hold(path: Path) -> io.File fails io.Error {
     :failed(reason) => fail io.error(path, reason)
   }
 
-  if file.stat().kind != :file { fail io.error(path, :not_file) }
+  kind = file.stat().kind
+  if kind != :file {
+    fail io.error(path, if kind == :folder { :is_folder } else { :not_file })
+  }
+
   file.lock(wait: 0s)
 
   // That program lets go of a file once a save has replaced it.

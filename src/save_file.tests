@@ -114,5 +114,5 @@ test "a read-only file opens, but not an unreadable one or a folder" {
   expect SaveFile.open("p", "p", "game") is not none
   file_details.chmod("p", 0o200)
   expect SaveFile.open("p", "p", "game") fails io.Error { reason: :denied, .. }
-  expect SaveFile.open(".", ".", "game") fails io.Error { .. }
+  expect SaveFile.open(".", ".", "game") fails io.Error { reason: :is_folder, .. }
 }

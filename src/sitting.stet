@@ -71,11 +71,8 @@ fn news(keeping: Keeping, request: Request?) -> List<Text> {
       not_saved(name, error),
       "It will try again after each line. To keep it elsewhere, type save FILE.",
     ]
-    (:saved(name), some(:save(_))) =>
-      help.coming_back("The game is saved in \"{name}\", and saves itself there as you play.", name)
-    (:no_file, some(:save(_))) => [
-      "This game isn't saved. To start saving, type save FILE. For example: save my puppy",
-    ]
+    (:saved(name), some(:save(_))) => saved_in(name)
+    (:no_file, some(:save(_))) => ["This game isn't saved. To start saving, type save FILE."]
     else => []
   }
 }
@@ -93,9 +90,14 @@ fn Sitting.farewell(self, keeping: Keeping) -> List<Text> {
   parting: List<Text> = ["{@game.name} watches the door until you come back."]
   match keeping {
     :no_file => parting
-    :saved(name) => parting + help.coming_back("The game is saved.", name)
+    :saved(name) => parting + saved_in(name)
     :failed(name, error) => parting + [not_saved(name, error)]
   }
+}
+
+fn saved_in(name: Str) -> List<Text> {
+  place: List<Text> = ["The game is saved in \"{name}\", and saves itself there as you play."]
+  place + help.coming_back(name)
 }
 
 fn not_saved(name: Str, error: io.Error) -> Text {
