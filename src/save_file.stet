@@ -31,9 +31,10 @@ pub fn SaveFile.open(name: Str, given: Path, header: [u8]) -> SaveFile? fails io
   SaveFile { name, path, held, contents }
 }
 
-// Says whether this is the file's name, however it's spelled.
-pub fn SaveFile.is_called(self, name: Str) -> Bool fails io.Error {
-  io.is_same_file(@path, system.any_path(name))
+// Says whether this is the file's name, however it's spelled. If either can't be looked up, it's
+// taken as a new name, so that a game can always leave a broken disk. `create` replaces nothing.
+pub fn SaveFile.is_called(self, name: Str) -> Bool {
+  io.is_same_file(@path, system.any_path(name)) catch _ { false }
 }
 
 // If this succeeds, the file has these contents, even if it had been removed.

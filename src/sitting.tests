@@ -1,3 +1,4 @@
+import file_details
 import system { FakeDisk }
 
 with Fs, Disk, FileInfo, FileControl = FakeDisk.new()
@@ -139,4 +140,14 @@ test "quit tries to save first, and warns only if that fails" {
   }
 
   expect sitting.has_quit
+}
+
+test "a game can move to a new file though its folder can't even be looked at" {
+  io.make_folders("d")
+  var sitting = after(["save d/p", "go kitchen"])
+  io.save("q", "milk")
+  file_details.chmod("d", 0)
+  expect sitting.type_in(["save q"]).contains("\"q\": something else is already there.")
+  expect sitting.type_in(["save r"]).starts_with("The game is saved in \"r\"")
+    and sitting.is_in("r")
 }
