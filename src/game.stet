@@ -78,6 +78,9 @@ pub fn Game.play(edit self, line: Str) -> Reply {
     }
   }
 
+  // Asking to save or quit takes no turn, and uses no luck.
+  claim if result.request is not none { identical(self, old self) }
+
   // Telling the player of a refusal changes nothing either.
   claim if Game.answer failed _ { identical(self, old self) }
 
@@ -87,6 +90,7 @@ pub fn Game.play(edit self, line: Str) -> Reply {
 fn Game.answer(edit self, line: Str) -> Reply {
   // A line that's refused costs nothing.
   claim if fails { identical(self, old self) }
+  claim if succeeds and result.request is not none { identical(self, old self) }
 
   command = if @phase is :naming {
     commands.parse_name(line)
@@ -102,6 +106,8 @@ fn Game.answer(edit self, line: Str) -> Reply {
 fn Game.obey(edit self, command: Command) -> List<Text> {
   proved require command is not :name(_) or @phase is :naming
   claim if fails { identical(self, old self) }
+
+  claim if command is :request(_) { identical(self, old self) }
 
   // Only a treat teaches.
   claim command is :treat or identical(@mind.links, old @mind.links)

@@ -372,6 +372,7 @@ test "whatever is typed, a game that's loaded before each line replies as one th
   for line in moves.flat_map(move => move.lines("zib")) {
     var loaded = snapshot.decode(contents) else panic("a saved game loads")
     expect loaded.prompt() == steady.prompt() and loaded.play(line) == steady.play(line)
+    expect snapshot.encode(loaded) == snapshot.encode(steady) and loaded.mind == steady.mind
     contents = snapshot.encode(loaded)
   }
 }

@@ -39,6 +39,13 @@ pub fn SaveFile.is_called(self, name: Str) -> Bool {
 
 // If this succeeds, the file has these contents, even if it had been removed.
 pub fn SaveFile.write(edit self, contents: [u8]) fails io.Error {
+  // Nothing is replaced unless it was just read, and was this game as it was last saved.
+  claim before publish(_, _, replacing) {
+    replacing is none or (last io.File.read_all returned seen and seen == (old self).contents)
+  }
+
+  claim if succeeds { @contents == contents }
+
   found = io.stat_no_follow(@path)
   if found is some(stat) { @recognize(stat) }
   if found is none or contents != @contents {
@@ -112,6 +119,13 @@ fn new_draft(folder: io.Folder, name: Str, overwrite: Overwrite) -> io.File fail
 }
 
 fn fill_and_rename(draft: io.File, path: Path, contents: [u8], replacing: Stat?) fails io.Error {
+  // A draft takes the file's name only once it's locked, written in full and on the disk.
+  claim before Disk.publish(_, _, _) {
+    io.File.lock returned _ and io.File.add(data: contents) returned _ and io.File.sync returned _
+  }
+
+  claim before io.File.sync(_) { io.File.add returned _ }
+
   draft.lock(wait: 0s)
   draft.add(contents)
   draft.sync()

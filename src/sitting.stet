@@ -28,6 +28,21 @@ pub fn Sitting.load(name: Str, path: Path) -> Sitting fails Refusal {
 
 // The game is saved before this returns, so the player never sees what a kill could lose.
 pub fn Sitting.play(edit self, line: [u8]) -> List<Text> {
+  // Whatever the line, a game that has a file is written to it as it now stands, or that's tried.
+  claim if @file is not none {
+    last snapshot.encode(encoded) returned contents
+      and identical(encoded, @game)
+      and SaveFile.write(contents: contents) called
+  }
+
+  // Once it has a file, it's never without one.
+  claim if old @file is not none { @file is not none }
+
+  // Progress is never left behind unless the line before got a warning.
+  claim if @has_quit and not old @has_quit and @game.is_under_way() and not old @has_just_warned {
+    last SaveFile.write returned _
+  }
+
   reply = @answer(line) catch Refusal(refused) { Reply { paragraphs: [refused.message] } }
   keeping = @save()
   wants_to_quit = reply.request is some(:quit)
