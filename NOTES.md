@@ -1,8 +1,7 @@
 # Notes
 
 ## Open questions about the spec
-- **Should `save FILE` be refused as the puppy's name?** The ticket has it work once there's a name, so at the first question it's still a name, like any line but `help` and `quit`.
-- **Should `quit` warn a player who has only rested?** The ticket has it warn "from the first outing", so with no outing it never does, even on the walk.
+None.
 
 ## Rules that must always hold
 1. My puppy learns only when I give it a treat, and only about things that it noticed just before.
@@ -15,6 +14,7 @@
 8. Stopping and coming back changes nothing. After any line, the loaded game gives the same replies to the same later lines as if I'd never stopped, luck included, with or without a seed.
 9. I never lose a saved puppy: the file always holds a whole game, and saving never overwrites anything else.
 10. Loading gives me my own game or a refusal, never a different puppy.
+11. The trainer never names a faint belief, unless I type `beliefs all`.
 
 ## Other rules
 **Choosing**
@@ -36,9 +36,14 @@
 - Moving the treats is free: `pouch` and `pocket` take no turn, even just before a treat.
 
 **The trainer and the diary**
-- For each word, her report gives its two strongest meanings, its strongest tie to a place, and the odds of its strongest meaning.
+- A belief is faint if its strength is now 1 to 24, whether it's inborn or learned. It counts in the puppy's choices and in her odds like any other.
+- Her report leaves faint beliefs out of each word's meanings, each list, and the counts in "and 3 more" and "2 other things". A list that's left empty has no heading.
+- For each word, her report gives its two strongest meanings, its strongest tie to a place, and the odds of its strongest meaning. If its meanings anywhere are all faint, it "means very little by itself", and the odds are those of that tie's action.
+- If all that a word means is faint, she says that it means very little, and gives no action or odds. She says "nothing" only of a word that has no meaning at all.
+- In `ask` and the walk's mistakes, the faint reasons for an action are added up as one term, "faint beliefs", so that the sum still comes to the whole urge.
+- `beliefs` leaves out the faint ones. If there are any, it ends by saying how many, and that `beliefs all` shows them. `beliefs all` lists every belief, and works whenever `beliefs` does.
 - Her odds leave out the day's belonging, and she says so. `ask` can add it.
-- She says that an action "pays" in that place if the puppy's urge for it is stronger there than in the park, and its odds there are at least 50%, and at least twice those in the park.
+- She says that an action "pays" in that place if the puppy's urge for it is stronger there than in the park, and its odds there are at least 50%, and at least twice those in the park. She doesn't say it if only faint beliefs tie the action to that place, or to the word there.
 - The diary says "A first!" once for each word and trick: the first time that the puppy hears the word, does the trick with no lure, and gets a treat.
 - The diary counts the turns on which a word was missed apart from those on which it was heard.
 
@@ -55,6 +60,7 @@
 - The game ends with exit code 0 on `quit` or at the end of input, 1 if input can't be read or a game can't be loaded, and 2 for a bad option, such as `--load` with `--seed`.
 
 **Saving**
+- At the first question, `save FILE` is the puppy's name, like any line but `help` and `quit`.
 - FILE is the rest of the line after `save`, with its capitals and inner spaces. Quotes and `~` mean nothing special in it. `save` takes no turn.
 - From then on the game is saved before each reply is shown. Without `save` or `--load`, nothing is written.
 - `save FILE` is refused if anything but this game's current file is there, even an earlier file of the same game, or if it can't be written. A new file takes over, and the first is left as it stood.
@@ -68,4 +74,5 @@
 
 **Quitting**
 - From the first outing until the walk is over, `quit` only warns unless the file holds the game as it stands. Another `quit` as the very next line leaves. Any other line in between, even a blank or refused one, brings the warning back.
+- A player who has only rested gets no warning, even on the walk.
 - The end of input always leaves at once.
