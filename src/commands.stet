@@ -17,6 +17,7 @@ pub type Command =
   | diary(Week?)
   | trainer
   | beliefs
+  | all_beliefs
   | ask(Scene)
   | help
   | request(Request)
@@ -55,6 +56,7 @@ pub fn parse(line: Str, known_words: [Text], is_home: Bool = false) -> Command {
     ["diary", week] => :diary(parse_week(week))
     ["trainer"] => :trainer
     ["beliefs"] => :beliefs
+    ["beliefs", "all"] => :all_beliefs
     ["ask", ..] => :ask(parse_scene(words[1..], known_words))
     ["help"] | ["?"] => :help
     ["save"] => :request(:save(none))

@@ -5,6 +5,7 @@ expect command("go kitchen") == :go(:kitchen)
 expect command("Go to the\tGARDEN") == :go(:garden)
 expect command("go home") == :home
 expect command("diary 12") == :diary(12)
+expect command("beliefs") == :beliefs and command(" Beliefs  ALL") == :all_beliefs
 expect command("kitchen") == :go(:kitchen)
 expect needs_say("wait") and needs_say("go") and not needs_say("zib") and not needs_say("park")
 expect command("t") == :treat
@@ -69,6 +70,8 @@ test "slips are refused" {
     "lure",
     "lure bark",
     "treat 2",
+    "beliefs some",
+    "beliefs all all",
     "ask moon",
     "ask lure",
     "ask zib home",

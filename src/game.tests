@@ -134,7 +134,7 @@ test "the diary doesn't put a trick down to a word that the puppy didn't hear" {
 }
 
 test "the trainer comes every second week, and leaves when you go out" {
-  question = each("trainer", "beliefs", "ask kitchen")
+  question = each("trainer", "beliefs", "beliefs all", "ask kitchen")
   var game = after([])
   expect game.type_in([question]).starts_with("The trainer isn't here.")
   expect game.type_in(["rest"]).contains("The trainer calls.")
@@ -159,7 +159,7 @@ test "the trainer doesn't say that sitting pays in a place where it never did" {
   game.type_in(["go lounge", "lure sit zib", "lure sit", "wait", "t", "home"])
   game.type_in(["go garden", "lure sit", "t", "wait", "t", "home"])
   report = game.type_in(["go lounge", "lure sit", "t", "home"])
-  expect not game.type_in(["beliefs"]).contains("in the kitchen -> sit")
+  expect not game.type_in(["beliefs all"]).contains("in the kitchen -> sit")
 
   // The odds are lower in the park only because there's more to sniff.
   expect report.contains("Odds that it will sit: 59% in the kitchen, 28% in the park")
@@ -197,7 +197,7 @@ test "after eight stages come the ending, the trainer's reasons and the diary's 
     "from an urge of 1100 = a squirrel 1000 + whim 100\n  come: under 1%, from a whim of 100"
   )
   expect game.type_in(["diary"]).contains("chased under the oak")
-  expect game.type_in(["beliefs"]).starts_with("Everything that Pip believes")
+  expect game.type_in([each("beliefs", "beliefs all")]).starts_with("Everything that Pip believes")
   expect game.type_in(["wait"]) == "You aren't on an outing."
 }
 
@@ -283,6 +283,7 @@ table Keyword | line: Str {
   diary       | "diary"
   trainer     | "trainer"
   beliefs     | "beliefs"
+  all_beliefs | "beliefs all"
   ask         | "ask garden squirrel hat lure sit"
   help        | "help"
 }
@@ -521,8 +522,45 @@ test "the trainer speaks of this puppy, and of every word that was said to it" {
   report = trainer.report("Pip", game.mind, ["zib", "plop"]).join("\n")
   expect game.type_in(["rest"]).contains(report)
   expect game.type_in(["trainer"]).starts_with(report)
-  expect game.type_in(["beliefs"]).starts_with(trainer.all_beliefs("Pip", game.mind).join("\n"))
+  expect game.type_in(["beliefs"]).starts_with(trainer.clear_beliefs("Pip", game.mind).join("\n"))
+  expect game.type_in(["beliefs all"]).starts_with(trainer.all_beliefs("Pip", game.mind).join("\n"))
   expect game.type_in(["ask zib kitchen"]).starts_with(
     trainer.predict("Pip", game.mind, Scene { place: :kitchen, word: "zib" }).join("\n")
   )
+}
+
+// A new game in week 2, after one outing in the kitchen.
+fn after_lesson(seed: Int, lesson: [Str]) -> Game {
+  var game = Game(seed)
+  game.type_in(["Pip", "go kitchen"])
+  game.type_in(lesson)
+  game.type_in(["home", "rest"])
+  game
+}
+
+test "beliefs counts the faint ones, and beliefs all lists them" {
+  var game = after_lesson(1, ["say zib", "lure sit zib", "treat"])
+  (clear, all) = (game.play("beliefs").paragraphs[1..], game.play("beliefs all").paragraphs[1..])
+  expect clear[23..] == [
+    "  having you around -> sit (25)",
+    "3 faint beliefs are left out. Type beliefs all to see the whole list.",
+  ]
+  expect all[..24] == clear[..24]
+  expect all.size == 27 and all.last() == "  having you around -> sniff (10)"
+}
+
+test "with no faint belief, the two lists are the same" {
+  var game = after_lesson(3, ["lure sit zib", "treat"])
+  expect game.play("beliefs") == game.play("beliefs all")
+  expect not game.type_in(["beliefs"]).contains("faint")
+}
+
+test "help tells of beliefs all, which lists a newborn's instincts once the trainer is here" {
+  var game = after([])
+  expect game.type_in(["help"]).contains("\n  beliefs all ")
+  expect game.type_in(["beliefs all"]).starts_with("The trainer isn't here.")
+  game.type_in(["rest"])
+  listed = game.play("beliefs all").paragraphs[1..]
+  expect listed.size == 17 and listed.all(line => line.ends_with(", inborn"))
+  expect game.type_in(["beliefs some"]).starts_with("That isn't a command.")
 }

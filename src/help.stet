@@ -41,7 +41,8 @@ pub fn lines() -> List<Text> {
     "  home              end the outing",
     "While the trainer is here, every second week",
     "  trainer           hear her report again",
-    "  beliefs           list everything that the puppy believes",
+    "  beliefs           list what the puppy believes, unless it's faint",
+    "  beliefs all       list the faint beliefs too",
     "  ask ...           see what it would do, and why: ask zib garden squirrel",
     "At any time before the walk",
     "  pouch, pocket     carry treats in view, or hidden but slower to reach",

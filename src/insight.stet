@@ -5,6 +5,11 @@ import ./world { Action, Cue, Place, Scene }
 
 pub data Belief { link: Link, strength: Int }
 
+// A belief that's weaker than this still drives the puppy, but isn't worth naming.
+const faint_below = 25
+
+pub fn Belief.is_faint(self) -> Bool { @strength < faint_below }
+
 // All that the puppy believes, with the strongest first.
 pub fn beliefs(mind: Mind) -> List<Belief> {
   // Nothing is made up, and nothing is left out.

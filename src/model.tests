@@ -45,6 +45,8 @@ pub fn Model.strength(self, cue: Cue, action: Action) -> Int {
   @strengths.get((cue, action)) else 0
 }
 
+pub fn Model.is_faint(self, cue: Cue, action: Action) -> Bool { 1 <= @strength(cue, action) <= 24 }
+
 pub fn Model.urge(self, noticed: Scene, action: Action) -> Int {
   100 + saliences(noticed).keys().sum(cue => @strength(cue, action))
 }

@@ -5,7 +5,7 @@ import ./story { listed }
 import ./walk { Stage, Walk }
 import ./world { Action, Scene }
 
-// A report has room for this many beliefs of each kind. The `beliefs` command gives them all.
+// A report has room for this many beliefs of each kind. The `beliefs` command gives the rest.
 const highlights = 4
 
 pub fn visit(name: Str, mind: Mind, words: [Text], week: Int) -> List<Text> {
@@ -58,6 +58,10 @@ fn side_effects(beliefs: [Belief]) -> (List<Belief>, List<Belief>) {
     taught.filter(belief => belief.link.action.is_trick()),
     taught.filter(belief => not belief.link.action.is_trick()),
   )
+}
+
+fn without_faint(beliefs: [Belief]) -> List<Belief> {
+  beliefs.filter(belief => not belief.is_faint())
 }
 
 const newborn = Mind()
@@ -139,6 +143,23 @@ fn chance(forecast: Forecast) -> Text {
 pub fn all_beliefs(name: Str, mind: Mind) -> List<Text> {
   heading: List<Text> = ["Everything that {name} believes, inborn or learned"]
   heading + insight.beliefs(mind).map(belief => belief_line(belief))
+}
+
+// Lists the beliefs that aren't faint, and counts those that are.
+pub fn clear_beliefs(name: Str, mind: Mind) -> List<Text> {
+  beliefs = insight.beliefs(mind)
+  faint = beliefs.count(belief => belief.is_faint())
+  var lines: List<Text> = [
+    "Everything that {name} believes, inborn or learned{if faint > 0 { ", unless it's faint" } else { "" }}",
+  ]
+  lines.append(without_faint(beliefs).map(belief => belief_line(belief)))
+  if faint > 0 {
+    lines.push(
+      "{faint.with_noun("faint belief is", "faint beliefs are")} left out. Type beliefs all to see the whole list."
+    )
+  }
+
+  lines
 }
 
 // Says what the puppy would do in a scene, and gives every reason.

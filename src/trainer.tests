@@ -60,6 +60,12 @@ test "the full list has a line for every link that has any strength" {
   expect lines.has("  \"zib\" in the kitchen -> sit (300)")
 }
 
+test "the short list ends by counting a lone faint belief" {
+  lines = clear_beliefs("Pip", pupil())
+  expect lines[0] == "Everything that Pip believes, inborn or learned, unless it's faint"
+  expect lines.last() == "1 faint belief is left out. Type beliefs all to see the whole list."
+}
+
 test "a bad habit is ranked by what was taught, and not by what was inborn" {
   var mind = Mind()
   mind.remember(Memory { noticed: Scene { place: :street, sight: :dog }.cues(), action: :bark })
@@ -207,6 +213,22 @@ test "her full list is what the plain model believes" (lessons: Lessons) {
   (mind, model) = taught(lessons)
   expect all_beliefs("Pip", mind)[1..].sorted()
     == model.strengths.map((link, _) => line_for(model, link.0, link.1)).sorted()
+}
+
+test "her short list is her full one without the plain model's faint beliefs" (lessons: Lessons) {
+  (mind, model) = taught(lessons)
+  faint = model.strengths.filter_map((link, _) => {
+    if model.is_faint(link.0, link.1) { line_for(model, link.0, link.1) } else { none }
+  })
+
+  (short, full) = (clear_beliefs("Pip", mind), all_beliefs("Pip", mind))
+  if faint.is_empty() {
+    expect short == full
+    return
+  }
+
+  expect short[1..short.size - 1] == full[1..].filter(line => not faint.has(line))
+  expect short[short.size - 1].starts_with("{faint.size} faint belief")
 }
 
 // Expects the section to show the four links with the highest ranks, and to count the rest.

@@ -23,10 +23,11 @@ long=$(printf '%2000s' '' | tr ' ' z)
     echo home
   done
   for stage in $(seq 8); do echo wait; done
-  printf 'trainer\nbeliefs\nask kitchen\ndiary\n'
+  printf 'trainer\nbeliefs\nbeliefs all\nask kitchen\ndiary\n'
 } > in
 "$PROGRAM" --seed 1 < in > out
 expect_text 'of 8 right.'
+expect_text 'faint beliefs are left out.'
 expect_text 'Diary, the big walk'
 test "$(grep -c '^Pip \(can.t believe\|crunches\|takes the treat\)' out)" = 120
 
