@@ -1,3 +1,4 @@
+import ./insight
 import ./model { Model, strengths_in }
 import ./outing { Event }
 import ./snapshot
@@ -162,7 +163,9 @@ test "the trainer doesn't say that sitting pays in a place where it never did" {
   expect not game.type_in(["beliefs all"]).contains("in the kitchen -> sit")
 
   // The odds are lower in the park only because there's more to sniff.
-  expect report.contains("Odds that it will sit: 59% in the kitchen, 28% in the park")
+  expect game.type_in(["ask zib kitchen"]).contains("  sit: 59%, ")
+  expect game.type_in(["ask zib park"]).contains("  sit: 28%, ")
+  expect not insight.pays_in(game.mind, "zib", :kitchen, :sit)
   expect not report.contains("sitting is something that pays in the kitchen")
 }
 
@@ -563,4 +566,45 @@ test "help tells of beliefs all, which lists a newborn's instincts once the trai
   listed = game.play("beliefs all").paragraphs[1..]
   expect listed.size == 17 and listed.all(line => line.ends_with(", inborn"))
   expect game.type_in(["beliefs some"]).starts_with("That isn't a command.")
+}
+
+// The lines under a heading of the trainer's report, if she has that heading.
+fn Game.listed_under(edit self, title: Text) -> List<Text>? {
+  lines = @play("trainer").paragraphs
+  at = try lines.find(title)
+  copy lines[at + 1..].split_where(line => not line.starts_with("  "))[0]
+}
+
+const accidents = "Cues that you may not have meant to give"
+const habits = "Bad habits that you've paid for"
+
+test "the report leaves out faint meanings and habits, and keeps a belief of just 25" {
+  var game = after_lesson(1, ["say zib", "lure sit zib", "treat"])
+  expect game.play("trainer").paragraphs.has("  \"zib\" means sit (50).")
+  expect game.listed_under(accidents)?.last() == "  having you around -> sit (25)"
+  expect game.listed_under(habits) == [
+    "  your treat pouch -> sniff (30)",
+    "  being in the kitchen -> sniff (120), from 100 at birth",
+  ]
+}
+
+test "the report doesn't count faint cues among the rest" {
+  (seed, lesson, endings): (Int, List<Str>, List<Str>) = each(
+    (6, ["say zib", "lure sit zib", "treat"], ["(75)", "(50)", "(30)", "(25)"]),
+    (
+      3,
+      ["lure sit zib", "treat", "lure down plop", "treat"],
+      ["(90)", "(62)", "(60)", "(60)", "  and 2 more"],
+    ),
+  )
+  var game = after_lesson(seed, lesson)
+  cues = game.listed_under(accidents) else panic("there are some")
+  expect cues.size == endings.size
+  for at, ending in endings { expect cues[at].ends_with(ending) }
+}
+
+test "bad habits that are all faint get no heading" {
+  var game = after_lesson(5, ["wait", "lure sit zib", "lure sit zib", "treat"])
+  expect game.listed_under(habits) is none
+  expect game.type_in(["beliefs"]).contains("faint beliefs are left out")
 }

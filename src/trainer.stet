@@ -1,9 +1,9 @@
 // The visiting trainer, who puts the puppy's beliefs into words.
 import ./insight { Belief, Forecast }
-import ./mind { Mind, whim }
+import ./mind { Link, Mind, whim }
 import ./story { listed }
 import ./walk { Stage, Walk }
-import ./world { Action, Scene }
+import ./world { Action, Place, Scene }
 
 // A report has room for this many beliefs of each kind. The `beliefs` command gives the rest.
 const highlights = 4
@@ -31,12 +31,13 @@ pub fn report(name: Str, mind: Mind, words: [Text]) -> List<Text> {
   if words.is_empty() { lines.push("  You haven't said a word to {name} yet.") }
   for word in words { lines.append(about_word(name, mind, beliefs, word)) }
 
-  (tricks, habits) = side_effects(beliefs)
+  clear = without_faint(beliefs)
+  (tricks, habits) = side_effects(clear)
   lines.append(section("Cues that you may not have meant to give", tricks))
   lines.append(section("Bad habits that you've paid for", habits))
-  lines.append(section("Strongest temptations", beliefs.filter(belief => is_temptation(belief))))
+  lines.append(section("Strongest temptations", clear.filter(belief => is_temptation(belief))))
 
-  lures = beliefs.filter(belief => is_following_lure(belief)).map(belief => meaning(belief))
+  lures = clear.filter(belief => is_following_lure(belief)).map(belief => meaning(belief))
   if not lures.is_empty() {
     lines.extend(["Following your lure", "  {lures.join(", ")}"])
   }
@@ -97,20 +98,25 @@ fn belief_line(belief: Belief) -> Text {
 fn meaning(belief: Belief) -> Text { "{belief.link.action.verb} ({belief.strength})" }
 
 fn about_word(name: Str, mind: Mind, beliefs: [Belief], word: Str) -> List<Text> {
-  general = beliefs.filter(belief => belief.link.cue == :word(word))
-  local = beliefs.filter(belief => belief.link.cue is :word_in(heard, _) and heard == word)
+  anywhere = beliefs.filter(belief => belief.link.cue == :word(word))
+  in_places = beliefs.filter(belief => belief.link.cue is :word_in(heard, _) and heard == word)
+  if anywhere.is_empty() and in_places.is_empty() {
+    return ["  \"{word}\" means nothing to {name} yet."]
+  }
+
+  (general, local) = (without_faint(anywhere), without_faint(in_places))
   strongest =
-    general.first() else local.first() else return ["  \"{word}\" means nothing to {name} yet."]
+    general.first() else local.first() else return ["  \"{word}\" means very little to {name}."]
 
   action = strongest.link.action
   in_park = insight.forecast(mind, Scene { place: :park, word }.cues(), action)
   tempted = insight.forecast(mind, Scene { place: :park, word, sight: :squirrel }.cues(), action)
-  var lines: List<Text> = ["  \"{word}\" means {meanings(general)}."], odds = List<Text>()
+  var lines: List<Text> = ["  \"{word}\" means {meanings(anywhere)}."], odds = List<Text>()
   if local.first() is some(tied) and tied.link.cue is :word_in(_, place) {
     at_home = insight.forecast(mind, Scene { place, word }.cues(), action)
     odds.push("{chance(at_home)} {place.within}")
     lines.push("    Said {place.within}, it also means {meaning(tied)}.")
-    if insight.pays_in(mind, word, place, action) {
+    if insight.pays_in(mind, word, place, action) and is_clearly_tied(mind, word, place, action) {
       lines.push("    {name} thinks that {action.doing} is something that pays {place.within}.")
     }
   }
@@ -120,12 +126,21 @@ fn about_word(name: Str, mind: Mind, beliefs: [Belief], word: Str) -> List<Text>
   lines
 }
 
+// Without such a tie, saying that the action pays there would only put a faint belief in other
+// words.
+fn is_clearly_tied(mind: Mind, word: Str, place: Place, action: Action) -> Bool {
+  ties = [Link { cue: :place(place), action }, Link { cue: :word_in(word, place), action }]
+  ties.any(link => not Belief { link, strength: mind.strength(link) }.is_faint())
+}
+
 fn meanings(beliefs: [Belief]) -> Text {
   if beliefs.is_empty() { return "nothing by itself" }
+  clear = without_faint(beliefs)
+  if clear.is_empty() { return "very little by itself" }
 
-  var parts = beliefs.first_items(2).map(belief => meaning(belief))
-  if beliefs.size > 2 {
-    parts.push((beliefs.size - 2).with_noun("other thing", "other things"))
+  var parts = clear.first_items(2).map(belief => meaning(belief))
+  if clear.size > 2 {
+    parts.push((clear.size - 2).with_noun("other thing", "other things"))
   }
 
   listed(parts)

@@ -1,7 +1,7 @@
 import random
 import ./mind { Memory }
-import ./model { Lessons, Model, Setting, Word, saliences, taught }
-import ./world { Cue, Place }
+import ./model { Deed, Earlier, Lesson, Lessons, Model, Setting, Word, saliences, taught }
+import ./world { Cue }
 
 // This puppy barked, then sat for "zib" in the kitchen, and got one treat.
 fn pupil() -> Mind {
@@ -32,7 +32,6 @@ test "a report covers words, accidental cues and bad habits" {
     "Bad habits that you've paid for",
     "  being in the kitchen -> bark (40)",
     "  your yellow hat -> bark (40)",
-    "  having you around -> bark (20)",
     "Strongest temptations",
     "  a squirrel -> chase (1000), inborn",
     "  dropped food -> snatch (900), inborn",
@@ -97,6 +96,68 @@ test "a word that was taught in two places, for two actions, is reported by its 
   ]
 }
 
+// Wears down each link from these cues by a sixth, that many times, apart from those to snatching.
+fn Mind.wear_down(edit self, cues: [Cue], times: Int) {
+  for _ in 0..times {
+    @remember(Memory { noticed: Set.of(cues), action: :snatch })
+    @reward()
+  }
+}
+
+// Teaches a link from each cue by the least that a treat can, as the third action back.
+fn Mind.hint_at(edit self, action: Action, cues: [Cue]) {
+  @remember(Memory { noticed: Set.of(cues), action })
+  for _ in 0..2 { @remember(Memory { noticed: Set(), action }) }
+  @reward()
+}
+
+test "an instinct that has worn faint is left out, and so is a list that has nothing else" {
+  var mind = Mind()
+  lures = [Action.sit, :down, :come, :heel].map(trick => Cue.lure(trick))
+  mind.wear_down(lures + [:sight(:squirrel), :sight(:dog)], 21)
+  expect Action.all.count(
+    trick => 0 < mind.strength(Link { cue: :lure(trick), action: trick }) < 25
+  ) == 4
+  expect report("Pip", mind, []).last_items(5) == [
+    "Strongest temptations",
+    "  dropped food -> snatch (900), inborn",
+    "  a child -> jump up (700), inborn",
+    "  a jogger -> chase (700), inborn",
+    "  a bicycle -> bark (700), inborn",
+  ]
+}
+
+test "a word whose meanings are all faint isn't said to mean nothing" {
+  var mind = Mind()
+  mind.hint_at(:sit, [:word("zib")])
+  expect report("Pip", mind, ["zib"])[2..4]
+    == ["  \"zib\" means very little to Pip.", "Strongest temptations"]
+}
+
+test "a word's odds aren't those of a faint meaning" {
+  var mind = Mind()
+  mind.hint_at(:sit, [:word("zib")])
+  mind.hint_at(:come, [:word_in("zib", :garden)])
+  expect report("Pip", mind, ["zib"])[2..5] == [
+    "  \"zib\" means very little by itself.",
+    "    Said in the garden, it also means come (60).",
+    "    Odds that it will come: 21% in the garden, 1% in the park, under 1% there with a squirrel.",
+  ]
+}
+
+test "she doesn't say that an action pays in a place on the strength of a faint belief" {
+  var mind = Mind()
+  for _ in 0..9 { mind.hint_at(:sit, [:word("zib")]) }
+  mind.hint_at(:come, [:word_in("zib", :garden)])
+  mind.hint_at(:sit, [:place(:garden)])
+  expect insight.pays_in(mind, "zib", :garden, :sit)
+  expect not report("Pip", mind, ["zib"]).join("\n").contains("pays")
+
+  mind.hint_at(:sit, [:place(:garden)])
+  expect report("Pip", mind, ["zib"])[4]
+    == "    Pip thinks that sitting is something that pays in the garden."
+}
+
 test "she says that her odds for a word leave out the day's belonging" {
   var mind = Mind()
   mind.pay_for(:sit, Scene { place: :kitchen, word: "zib" })
@@ -116,8 +177,40 @@ fn odds(model: Model, noticed: Scene, action: Action) -> Text {
   if percent < 1 { "under 1%" } else if percent > 99 { "over 99%" } else { "{percent}%" }
 }
 
+fn park_odds(model: Model, word: Text, action: Action) -> Text {
+  calm = Scene { place: :park, word }
+  tempted = Scene { ..calm, sight: :squirrel }
+  "{odds(model, calm, action)} in the park, {odds(model, tempted, action)} there with a squirrel"
+}
+
+// Expects the line to give the word's two strongest meanings and count the rest, leaving out any
+// that are faint. Returns the one that comes first.
+fn expect_meanings(line: Str, model: Model, word: Text) -> Action {
+  ranked = Action.all
+    .map(action => model.strength(:word(word), action))
+    .filter(strength => strength >= 25)
+    .sorted()
+    .reversed()
+  meant = Action.all.first_where(action => {
+    model.strength(:word(word), action) == ranked[0]
+      and line.starts_with("  \"{word}\" means {action.verb} ({ranked[0]})")
+  }) else panic("she doesn't begin with the strongest meaning: {line}")
+
+  others = ranked.size - 2
+  expect line.count("(") == min(ranked.size, 2)
+  expect others < 0 or Action.all.any(action => {
+    action != meant
+      and model.strength(:word(word), action) == ranked[1]
+      and line.contains(" {action.verb} ({ranked[1]})")
+  })
+
+  expect line.contains(" other thing") == (others > 0)
+  expect line.contains(" and {others} other thing") == (others > 0)
+  meant
+}
+
 // Where two strengths tie, she may name either.
-test "what she says of a word is what the plain model believes" (lessons: Lessons, said: Word) {
+fn expect_word(lessons: [Lesson], said: Word) {
   (mind, model) = taught(lessons)
   word: Text = said.name
   lines = report("Pip", mind, [word])[2..]
@@ -131,42 +224,70 @@ test "what she says of a word is what the plain model believes" (lessons: Lesson
     return
   }
 
-  meant = Action.all.first_where(action => {
-    model.strength(:word(word), action) == ranked[0]
-      and lines[0].starts_with("  \"{word}\" means {action.verb} ({ranked[0]})")
-  }) else panic("she doesn't begin with the strongest meaning: {lines[0]}")
-
-  others = ranked.count(strength => strength > 0) - 2
-  expect others < 0 or Action.all.any(action => {
-    action != meant
-      and model.strength(:word(word), action) == ranked[1]
-      and lines[0].contains(" {action.verb} ({ranked[1]})")
-  })
-
-  expect lines[0].contains(" and {others} other thing") == (others > 0)
-
   ties = model.strengths.filter_map((link, strength) => {
-    if link.0 is :word_in(heard, place) and heard == word {
+    if link.0 is :word_in(heard, place) and heard == word and strength >= 25 {
       (place, link.1, strength)
     } else {
       none
     }
   })
 
-  (home, _, _) = ties.first_where(((place, action, strength)) => {
+  if ranked[0] < 25 and ties.is_empty() {
+    expect lines[0] == "  \"{word}\" means very little to Pip." and not lines[1].starts_with(" ")
+    return
+  }
+
+  general = if ranked[0] >= 25 { expect_meanings(lines[0], model, word) } else { none }
+  if general is none {
+    expect lines[0] == "  \"{word}\" means very little by itself."
+  }
+
+  if ties.is_empty() {
+    meant = general else panic("it means something")
+    expect lines[1] == "    Odds that it will {meant.verb}: {park_odds(model, word, meant)}."
+    return
+  }
+
+  (home, tied, _) = ties.first_where(((place, action, strength)) => {
     ties.all(other => other.2 <= strength)
       and lines[1] == "    Said {place.within}, it also means {action.verb} ({strength})."
   }) else panic("she doesn't give the strongest tie to a place: {lines[1]}")
 
+  meant = general else tied
   at_home = Scene { place: home, word }
   in_park = Scene { place: :park, word }
   is_local = model.urge(at_home, meant) > model.urge(in_park, meant)
     and model.percent(at_home, meant) >= max(50, 2 * model.percent(in_park, meant))
+    and max(model.strength(:place(home), meant), model.strength(:word_in(word, home), meant)) >= 25
   expect is_local
     == (lines[2] == "    Pip thinks that {meant.doing} is something that pays {home.within}.")
-  tempted = odds(model, Scene { ..in_park, sight: :squirrel }, meant)
   expect lines[if is_local { 3 } else { 2 }]
-    == "    Odds that it will {meant.verb}: {odds(model, at_home, meant)} {home.within}, {odds(model, in_park, meant)} in the park, {tempted} there with a squirrel."
+    == "    Odds that it will {meant.verb}: {odds(model, at_home, meant)} {home.within}, {park_odds(model, word, meant)}."
+}
+
+test "what she says of a word is what the plain model believes" (lessons: Lessons, said: Word) {
+  expect_word(lessons, said)
+}
+
+// A treat for chasing a squirrel is no surprise, so it teaches little about what came before.
+test "so is what she says of a word that was barely taught" (
+  action: Action,
+  others: Earlier,
+  places: [Place; 6],
+) {
+  chasing = Deed {
+    action: :chase,
+    setting: Setting { place: :field, sight: :squirrel, detail: none, word: none, lure: none },
+  }
+
+  var lessons = List<Lesson>()
+  for place in places {
+    overheard = Deed { action, setting: Setting { ..chasing.setting, place, word: :zib } }
+    lessons.push(Lesson { earlier: [overheard], paid: chasing, times: 1 })
+    expect_word(lessons, :zib)
+  }
+
+  expect_word(lessons + [Lesson { earlier: others, paid: chasing, times: 2 }], :zib)
 }
 
 test "her odds for a word hold in every scene that her heading allows" (
@@ -231,10 +352,12 @@ test "her short list is her full one without the plain model's faint beliefs" (l
   expect short[short.size - 1].starts_with("{faint.size} faint belief")
 }
 
-// Expects the section to show the four links with the highest ranks, and to count the rest.
+// Expects the section to show the four links with the highest ranks, and to count the rest. Faint
+// links have no part in it.
 fn expect_section(lines: [Text], title: Text, model: Model, rank: fn(Cue, Action, Int) -> Int?) {
   var ranks = Map<Text, Int>()
   for (cue, action), strength in model.strengths {
+    if model.is_faint(cue, action) { continue }
     if rank(cue, action, strength) is some(value) { ranks[line_for(model, cue, action)] = value }
   }
 
@@ -271,7 +394,7 @@ test "her highlights are the most taught cues and habits, and the strongest temp
   })
 
   lures = Action.all
-    .filter(trick => model.strength(:lure(trick), trick) > 0)
+    .filter(trick => model.strength(:lure(trick), trick) >= 25)
     .map(trick => "{trick.verb} ({model.strength(:lure(trick), trick)})")
   expect (lines[lines.size - 2] == "Following your lure") == not lures.is_empty()
   if lures.is_empty() { return }
