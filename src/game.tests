@@ -608,3 +608,39 @@ test "bad habits that are all faint get no heading" {
   expect game.listed_under(habits) is none
   expect game.type_in(["beliefs"]).contains("faint beliefs are left out")
 }
+
+test "ask adds up the faint reasons, and keeps them in the odds" {
+  var game = after_lesson(1, ["say zib", "lure sit zib", "treat"])
+  expect game.play("ask zib kitchen pouch").paragraphs[2]
+    == `  sniff: 29%, from an urge of 340 = being in the kitchen 120 + "zib" in the kitchen 60 + your treat pouch 30 + faint beliefs 30 + whim 100`
+}
+
+test "with no faint belief, the report and ask leave nothing out" {
+  var game = after_lesson(3, ["lure sit zib", "treat"])
+  expect game.play("trainer").paragraphs[2..] == [
+    `  "zib" means sit (50).`,
+    "    Said in the kitchen, it also means sit (150).",
+    "    Pip thinks that sitting is something that pays in the kitchen.",
+    "    Odds that it will sit: 80% in the kitchen, 7% in the park, under 1% there with a squirrel.",
+    accidents,
+    "  your treat pouch -> sit (75)",
+    "  being in the kitchen -> sit (50)",
+    "  having you around -> sit (25)",
+    "Strongest temptations",
+    "  a squirrel -> chase (1000), inborn",
+    "  dropped food -> snatch (900), inborn",
+    "  another dog -> bark (800), inborn",
+    "  a child -> jump up (700), inborn",
+    "  and 2 more",
+    "Following your lure",
+    "  sit (675), lie down (600), come (600), heel (600)",
+  ]
+  expect game.play("ask zib kitchen pouch").paragraphs[1..]
+    == [
+      `  sit: 87%, from an urge of 450 = "zib" in the kitchen 150 + your treat pouch 75 + being in the kitchen 50 + "zib" anywhere 50 + having you around 25 + whim 100`,
+      "  sniff: 6%, from an urge of 183 = being in the kitchen 83 + whim 100",
+    ]
+      + ["lie down", "come", "heel", "bark", "jump up", "chase", "snatch"].map(
+        verb => "  {verb}: 1%, from a whim of 100"
+      )
+}

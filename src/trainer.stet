@@ -177,7 +177,7 @@ pub fn clear_beliefs(name: Str, mind: Mind) -> List<Text> {
   lines
 }
 
-// Says what the puppy would do in a scene, and gives every reason.
+// Says what the puppy would do in a scene, and why.
 pub fn predict(name: Str, mind: Mind, scene: Scene) -> List<Text> {
   noticed = scene.cues()
   var lines: List<Text> = ["Suppose that {name} notices {listed(noticed.map(cue => cue.label()))}."]
@@ -191,11 +191,20 @@ fn forecast_line(forecast: Forecast) -> Text {
   "  {forecast.action.verb}: {chance(forecast)}, from {sum_of_reasons(forecast)}"
 }
 
+// Faint reasons aren't named, but they're part of the urge, so they share one term.
 fn sum_of_reasons(forecast: Forecast) -> Text {
   if forecast.reasons.is_empty() { return "a whim of {whim}" }
 
-  terms = forecast.reasons.map(reason => "{reason.link.cue.label()} {reason.strength}")
+  var terms = without_faint(forecast.reasons).map(reason => term(reason))
+  faint = faint_total(forecast.reasons)
+  if faint > 0 { terms.push("faint beliefs {faint}") }
   "an urge of {forecast.urge} = {terms.join(" + ")} + whim {whim}"
+}
+
+fn term(reason: Belief) -> Text { "{reason.link.cue.label()} {reason.strength}" }
+
+fn faint_total(reasons: [Belief]) -> Int {
+  reasons.filter(reason => reason.is_faint()).sum(reason => reason.strength)
 }
 
 // Explains each mistake. The walk has no treats, so the mind is still the one that made them.

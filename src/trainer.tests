@@ -48,7 +48,7 @@ test "a prediction shows its sums" {
     "Suppose that Pip notices having you around, being in the park, \"zib\" anywhere and \"zib\" in the park.",
     "  sniff: 73%, from an urge of 400 = being in the park 300 + whim 100",
     "  sit: 18%, from an urge of 250 = \"zib\" anywhere 100 + having you around 50 + whim 100",
-    "  bark: 2%, from an urge of 120 = having you around 20 + whim 100",
+    "  bark: 2%, from an urge of 120 = faint beliefs 20 + whim 100",
     "  lie down: 1%, from a whim of 100",
   ]
 }
@@ -402,7 +402,8 @@ test "her highlights are the most taught cues and habits, and the strongest temp
     == lures.sorted()
 }
 
-// Expects the line to give the model's odds for the action, and every reason for them.
+// Expects the line to give the model's odds for the action, and every reason for them, with the
+// faint ones added up.
 fn expect_forecast(line: Str, model: Model, noticed: Scene, action: Action) {
   opening = "  {action.verb}: {odds(model, noticed, action)}, from "
   urge = model.urge(noticed, action)
@@ -413,11 +414,13 @@ fn expect_forecast(line: Str, model: Model, noticed: Scene, action: Action) {
 
   (start, some(sum)) = line.cut_text(" = ") else panic("there's no sum in: {line}")
   expect start == "{opening}an urge of {urge}"
-  var terms: List<Text> = ["whim 100"]
+  var terms: List<Text> = ["whim 100"], faint = 0
   for cue, _ in saliences(noticed) {
     strength = model.strength(cue, action)
-    if strength > 0 { terms.push("{cue.label()} {strength}") }
+    if strength >= 25 { terms.push("{cue.label()} {strength}") } else { faint += strength }
   }
+
+  if faint > 0 { terms.push("faint beliefs {faint}") }
 
   expect sum.split_text(" + ").map(term => copy term).sorted() == terms.sorted()
 }
@@ -449,6 +452,14 @@ test "a mistake on the walk is put down to the word that caused it" {
     "  lie down: over 99%, from an urge of 3340 = \"zib\" anywhere 2160 + having you around 1080 + whim 100",
     "  sit: under 1%, from a whim of 100",
   ]
+}
+
+test "faint reasons for a mistake on the walk aren't named, even if they add up to more than 25" {
+  var mind = Mind(), rng = random.new(1), walk = Walk()
+  mind.hint_at(:sit, [:you, :word("zib")])
+  _ = walk.step("zib", edit mind, edit rng)
+  expect debrief("Pip", mind, walk)[3]
+    == "  sit: 3%, from an urge of 130 = faint beliefs 30 + whim 100"
 }
 
 test "each mistake on the walk is explained by the plain model's odds at that stage" (
