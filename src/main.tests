@@ -117,6 +117,21 @@ test "a game comes back with the trainer, on the walk and after it" with scenari
   })
 }
 
+// The program saved this before it left out faint beliefs, with seed 1 and the lines below.
+const earlier_save: [u8] = embed "../test/before_faint.save"
+
+test "a game that an earlier version saved loads, and carries on like a new one" with scenarios {
+  with_tool(() => {
+    write_file("p", earlier_save)
+    reminder = play("--load p", "")
+    later = "trainer / go garden / zib / treat / zib / home / rest / rest / beliefs all"
+    rest = play("--load p", later)[reminder.size..]
+    expect rest.contains(`"zib" means sit (50).`)
+    lines = "Pip / go kitchen / say zib / lure sit zib / treat / home / rest"
+    expect play("--seed 1", "{lines} / {later}").ends_with(rest)
+  })
+}
+
 test "a file that isn't a whole game is refused, and left as it was" with scenarios {
   with_tool(() => {
     _ = play("", "Pip / save p / go kitchen / wait")
