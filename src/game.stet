@@ -109,6 +109,12 @@ fn Game.obey(edit self, command: Command) -> List<Text> {
 
   claim if command is :request(_) { identical(self, old self) }
 
+  // Hearing from the trainer changes nothing, not even the luck.
+  claim if command is :trainer | :beliefs | :all_beliefs | :ask(_) { identical(self, old self) }
+
+  // The list that has faint beliefs is given only when it's asked for.
+  claim command is :all_beliefs or trainer.all_beliefs never called
+
   // Only a treat teaches.
   claim command is :treat or identical(@mind.links, old @mind.links)
 

@@ -23,6 +23,9 @@ pub fn visit(name: Str, mind: Mind, words: [Text], week: Int) -> List<Text> {
 }
 
 pub fn report(name: Str, mind: Mind, words: [Text]) -> List<Text> {
+  // No belief that she puts into words is faint.
+  claim before meaning(belief) { belief.strength >= 25 }
+
   beliefs = insight.beliefs(mind)
   var lines: List<Text> = [
     "",
@@ -62,6 +65,11 @@ fn side_effects(beliefs: [Belief]) -> (List<Belief>, List<Belief>) {
 }
 
 fn without_faint(beliefs: [Belief]) -> List<Belief> {
+  claim every belief in result { belief.strength >= 25 and beliefs.has(belief) }
+  claim every belief in beliefs {
+    if belief.strength >= 25 { result.has(belief) }
+  }
+
   beliefs.filter(belief => not belief.is_faint())
 }
 
@@ -162,6 +170,8 @@ pub fn all_beliefs(name: Str, mind: Mind) -> List<Text> {
 
 // Lists the beliefs that aren't faint, and counts those that are.
 pub fn clear_beliefs(name: Str, mind: Mind) -> List<Text> {
+  claim before meaning(belief) { belief.strength >= 25 }
+
   beliefs = insight.beliefs(mind)
   faint = beliefs.count(belief => belief.is_faint())
   var lines: List<Text> = [
@@ -201,9 +211,17 @@ fn sum_of_reasons(forecast: Forecast) -> Text {
   "an urge of {forecast.urge} = {terms.join(" + ")} + whim {whim}"
 }
 
-fn term(reason: Belief) -> Text { "{reason.link.cue.label()} {reason.strength}" }
+fn term(reason: Belief) -> Text {
+  proved require reason.strength >= 25
+
+  "{reason.link.cue.label()} {reason.strength}"
+}
 
 fn faint_total(reasons: [Belief]) -> Int {
+  // It's all that the reasons which are named leave unexplained.
+  claim result + without_faint(reasons).sum(reason => reason.strength)
+    == reasons.sum(reason => reason.strength)
+
   reasons.filter(reason => reason.is_faint()).sum(reason => reason.strength)
 }
 
