@@ -644,3 +644,42 @@ test "with no faint belief, the report and ask leave nothing out" {
         verb => "  {verb}: 1%, from a whim of 100"
       )
 }
+
+// A game whose walk has just begun, after one outing in the kitchen, and the walk's opening.
+fn at_the_gate(lesson: [Str]) -> (Game, Text) {
+  var game = after(["go kitchen"])
+  game.type_in(lesson)
+  game.type_in(["home"])
+  opening = game.type_in(["rest"; 12])
+  (game, opening)
+}
+
+test "on the walk, wait alone is refused if it's your word" {
+  (start, opening) = at_the_gate(["lure sit wait", "treat"])
+  var game = copy start
+  refused = game.type_in([each("wait", " WAIT ")])
+  expect snapshot.encode(game) == snapshot.encode(start)
+  for advice in [opening, refused] {
+    expect advice.contains("say wait") and advice.contains("wait quietly")
+  }
+
+  (line, told) = each(
+    ("say wait", `You say "wait". Pip lies down with a sigh.`),
+    ("wait quietly", "You watch. Pip sniffs at the foot of a bin."),
+  )
+  expect game.type_in([line]).starts_with(told) and game.prompt()[1].starts_with("[2 of 8]")
+}
+
+test "on the walk, wait plays a stage if it isn't your word" {
+  var game = after(["rest"; 11])
+  expect game.type_in(["rest"]).contains("or type wait to leave it to Pip.")
+  expect game.type_in([each("wait", "wait quietly")])
+    .starts_with("You watch. Pip sniffs at the foot of a bin.")
+}
+
+test "on an outing, wait and wait quietly both watch, even if your word is wait or quietly" {
+  var game = after(["go kitchen", "say wait", "say quietly"]), pressing_enter = copy game
+  told = game.type_in([each("wait", "wait quietly")])
+  expect told.starts_with("You watch.") and told == pressing_enter.type_in([""])
+  expect game.type_in(["help"]).contains("\n  wait quietly ")
+}

@@ -117,6 +117,18 @@ test "a game comes back with the trainer, on the walk and after it" with scenari
   })
 }
 
+test "the reminder says which words need say" with scenarios {
+  with_tool(() => {
+    lesson = "lure sit wait / treat / say home / say zib / wait"
+    left = play("--seed 1", "Pip / go kitchen / {lesson} / home / {"rest / ".repeat(12)}save w")
+    expect left.count("You watch.") == 1
+    expect play("--load w", "").lines().filter(line => line.contains("say")) == [
+      `("wait" is also a command, so always type it as: say wait)`,
+      `("home" is also a command, so always type it as: say home)`,
+    ]
+  })
+}
+
 // The program saved this before it left out faint beliefs, with seed 1 and the lines below.
 const earlier_save: [u8] = embed "../test/before_faint.save"
 
