@@ -683,3 +683,34 @@ test "on an outing, wait and wait quietly both watch, even if your word is wait 
   expect told.starts_with("You watch.") and told == pressing_enter.type_in([""])
   expect game.type_in(["help"]).contains("\n  wait quietly ")
 }
+
+// Every word in the help and every place's name, so that any command is among them, even a new one.
+fn words_that_the_game_uses() -> List<Text> {
+  in_help = help.lines().join(" ").lower_ascii().split_in(ascii_set(" ,.:'\"")).list()
+  Set.of(in_help.filter(word => word.bytes.any(c => c.is_letter())).map(word => copy word))
+    .union(Set.of(Place.all.map(place => copy place.name)))
+    .keys()
+}
+
+// The scene that the line makes of the first stage, or none if it uses no stage.
+fn Game.first_stage_after(self, line: Str) -> Scene? {
+  var game = copy self
+  game.type_in([line])
+  :walking(walk) = game.phase else panic("one line doesn't finish the walk")
+  walk.events.first()?.scene
+}
+
+test "whatever your word is, alone on the walk it's said, or uses no stage and you're told so" {
+  word = each(words_that_the_game_uses())
+  (game, opening) = at_the_gate(["say {word}"])
+  played = game.first_stage_after(word)
+  expect played is none or played?.word == word
+  for told in [opening, game.reminder().join("\n")] {
+    expect told.contains("type it as: say {word})") == (played is none)
+  }
+
+  // What the opening advises is never refused, and does what it says.
+  to_watch = (opening.cut_text(", or type ").1 else panic("{opening}")).cut_text(" to leave it").0
+  expect game.first_stage_after(to_watch) == Scene { place: :park }
+  expect game.first_stage_after("say {word}") == Scene { place: :park, word }
+}
