@@ -15,6 +15,7 @@ None.
 9. I never lose a saved puppy: the file always holds a whole game, and saving never overwrites anything else.
 10. Loading gives me my own game or a refusal, never a different puppy.
 11. The trainer never names a faint belief, unless I type `beliefs all`.
+12. On the walk, typing one of my words alone either says it or uses no stage.
 
 ## Other rules
 **Choosing**
@@ -56,6 +57,8 @@ None.
 **Typing**
 - A word is anything without spaces. Case doesn't count, and nor do quotes, straight or not, or `! ? . , …` at its ends.
 - A word that has been said on an outing can be typed alone, unless it's also a command. At home, a place's name always means the place.
+- `wait quietly` says nothing and watches, on any outing or walk. So does `wait`, except that on the walk it's refused if "wait" is one of your words.
+- The game tells you that a word needs `say` when you first say it, in the walk's opening and in the reminder after `--load`. The opening never advises a line that would be refused.
 - In a question for the trainer, the name of a place, a distraction or a belonging means that thing, even if it's also your word. To ask about the word, put `say` before it. If your word is a small one, such as "in", it counts only in a question that names no other.
 - The game ends with exit code 0 on `quit` or at the end of input, 1 if input can't be read or a game can't be loaded, and 2 for a bad option, such as `--load` with `--seed`.
 

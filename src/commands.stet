@@ -32,8 +32,13 @@ pub fn refusal(message: Str) -> Refusal { Refusal { message } }
 
 // A word in `known_words` can be said by itself, unless it's also a command. A new word needs
 // "say", so that a typing slip doesn't cost a turn. At home no word can be said, so a place's name
-// always means the place.
-pub fn parse(line: Str, known_words: [Text], is_home: Bool = false) -> Command {
+// always means the place. On the walk, a line that could mean two things mustn't cost a stage.
+pub fn parse(
+  line: Str,
+  known_words: [Text],
+  is_home: Bool = false,
+  is_walking: Bool = false,
+) -> Command {
   claim if succeeds { result is not :name(_) }
 
   words = split(line)
@@ -46,7 +51,9 @@ pub fn parse(line: Str, known_words: [Text], is_home: Bool = false) -> Command {
     ["lure", trick] => :signal(Signal { lure: parse_trick(trick) })
     ["lure", trick, word] => :signal(Signal { word: parse_word(word), lure: parse_trick(trick) })
     ["lure", ..] => fail refusal("Name a trick, and a word if you like. For example: lure sit zib")
-    ["wait"] => :signal(Signal {})
+    ["wait"] if is_walking and is_wait_a_word(known_words) =>
+      fail refusal("Type say wait to say your word, or wait quietly to say nothing.")
+    ["wait"] | ["wait", "quietly"] => :signal(Signal {})
     ["treat"] | ["t"] => :treat
     ["pouch"] => :pouch
     ["pocket"] => :pocket
@@ -69,6 +76,8 @@ pub fn parse(line: Str, known_words: [Text], is_home: Bool = false) -> Command {
       fail refusal("That isn't a command. Type help for the list, or say WORD for a new word.")
   }
 }
+
+pub fn is_wait_a_word(known_words: [Text]) -> Bool { known_words.has("wait") }
 
 // Returns true if typing this word by itself would do something other than say it.
 pub fn needs_say(word: Text) -> Bool {

@@ -95,7 +95,7 @@ fn Game.answer(edit self, line: Str) -> Reply {
   command = if @phase is :naming {
     commands.parse_name(line)
   } else {
-    commands.parse(line, @words, is_home: @phase is :home)
+    commands.parse(line, @words, is_home: @phase is :home, is_walking: @phase is :walking(_))
   }
 
   paragraphs = @obey(command)
@@ -192,6 +192,7 @@ pub fn Game.reminder(self) -> List<Text> {
     "{@name} is overjoyed to see you. It's week {@calendar.week} of {last_week}.",
     "Your words: {words}.",
   ]
+  lines.append(notes_on_say(@words))
   treats: Text =
     "The treats are in {if @has_pouch { "the pouch on your belt" } else { "your pocket" }}."
   match @phase {
@@ -205,6 +206,13 @@ pub fn Game.reminder(self) -> List<Text> {
   }
 
   lines
+}
+
+// A line for each of these words that can't be typed alone.
+fn notes_on_say(words: [Text]) -> List<Text> {
+  words
+    .filter(word => commands.needs_say(word))
+    .map(word => "(\"{word}\" is also a command, so always type it as: say {word})")
 }
 
 fn Game.meet(edit self, name: Text?) -> List<Text> {
@@ -269,9 +277,7 @@ fn Game.take_turn(edit self, signal: Signal) -> List<Text> {
   var reply: List<Text> = [story.event(@name, event, outing.turns_taken)]
   if signal.word is some(word) and not @words.has(word) {
     @words.push(word)
-    if commands.needs_say(word) {
-      reply.push("(\"{word}\" is also a command, so always type it as: say {word})")
-    }
+    reply.append(notes_on_say([word]))
   }
 
   reply
@@ -368,11 +374,13 @@ fn Game.start_walk(edit self) -> List<Text> {
 
   @phase = :walking(Walk())
   words = if @words.is_empty() { "none" } else { story.listed(@words) }
-  [
+  wait = if commands.is_wait_a_word(@words) { "wait quietly" } else { "wait" }
+  opening: List<Text> = [
     "",
     "THE WALK",
-    "It's Sunday, and the whole town is in the park. You have no pouch and no treats. At each stage, say one word, or type wait to leave it to {@name}. Your words: {words}.",
+    "It's Sunday, and the whole town is in the park. You have no pouch and no treats. At each stage, say one word, or type {wait} to leave it to {@name}. Your words: {words}.",
   ]
+  opening + notes_on_say(@words)
 }
 
 fn Game.walk_on(edit self, signal: Signal) -> List<Text> {

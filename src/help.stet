@@ -36,6 +36,7 @@ pub fn lines() -> List<Text> {
     "  say WORD          say a word. After the first time, just type the word",
     "  lure TRICK WORD   tempt it to sit, down, come or heel. WORD is optional",
     "  wait, or Enter    see what it does by itself",
+    "  wait quietly      the same. On the walk, use it if one of your words is wait",
     "and these don't",
     "  treat, or t       reward the last three things it did, the latest most",
     "  home              end the outing",
