@@ -1,4 +1,7 @@
 // These tests run the real main on a simulated machine.
+import file_changes
+import file_details
+import sim
 import tasks
 import server/scenarios {
   CommandResult, HostProcess, becomes_true, read_file, read_file_bytes, run_command, start_command,
@@ -293,3 +296,65 @@ test "of two games that are saved under one name at the same time, one is refuse
     }
   })
 }
+
+// What another program does to the file p, with no regard for its lock.
+type Intrusion = renames_a_file | renames_a_game | makes_a_link | makes_a_folder | writes_in_place
+
+// Returns where its bytes should then be found.
+fn Intrusion.happen(self, contents: [u8]) -> Text {
+  scenarios.main_host().run_function(() => {
+    match self {
+      :renames_a_file | :renames_a_game => {
+        io.save("notes", contents)
+        io.rename("notes", "p")
+      }
+      :makes_a_link => {
+        io.save("notes", contents)
+        io.remove("p")
+        file_details.make_symlink("notes", "p")
+      }
+      :makes_a_folder => {
+        io.remove("p")
+        io.make_folders("p")
+        io.save("p/notes", contents)
+      }
+      :writes_in_place => file_changes.create("p").add(contents)
+    }
+  })
+
+  if self == :makes_a_folder { "p/notes" } else { "p" }
+}
+
+test "whenever something else takes the file's name, it's left whole, and the game says so"
+    with scenarios {
+  set_time_limit(120s)
+  with_tool(() => {
+    _ = play("--seed 1", "Rex / save rex")
+    intrusion = each(Intrusion.all)
+    rex = read_file_bytes("rex") else panic("it was saved")
+    contents = if intrusion == :renames_a_game { rex } else { copy "milk".bytes }
+    operation = each(1..=most_operations)
+    names = file_names()
+
+    // A first save and a later one.
+    process = start_command("--seed 1")
+    (_, found_at) = sim.pause_at_file_operation(
+      operation,
+      1m,
+      () => say(process, "Pip\nsave p\nrest", "[Week 2 of 12"),
+      _ => intrusion.happen(contents),
+    )
+
+    if operation == most_operations { expect found_at is none }  // So none was left out.
+    if found_at is some(path) {
+      say(process, "rest", "[Week 3 of 12")
+      expect process.stdout().contains("couldn't be saved in \"p\": something else is already")
+      expect read_file_bytes(path) == contents
+      expect file_names().all(name => names.has(name) or name is "p" | "notes")
+    }
+
+    kill(process)
+  })
+}
+
+const most_operations = 80
