@@ -12,7 +12,7 @@ None.
 6. The diary tells what really happened.
 7. After twelve weeks comes the walk, and how it goes depends on how I trained.
 8. Stopping and coming back changes nothing. After any line, the loaded game gives the same replies to the same later lines as if I'd never stopped, luck included, with or without a seed.
-9. I never lose a saved puppy: the file always holds a whole game, and saving never overwrites anything else.
+9. I never lose a saved puppy: the file always holds a whole game, and saving never overwrites anything else, within the limits under "Other programs' files".
 10. Loading gives me my own game or a refusal, never a different puppy.
 11. The trainer never names a faint belief, unless I type `beliefs all`.
 12. On the walk, typing one of my words alone either says it or uses no stage.
@@ -69,6 +69,13 @@ None.
 - `save FILE` is refused if anything but this game's current file is there, even an earlier file of the same game, or if it can't be written. A new file takes over, and the first is left as it stood.
 - If a later save fails, the game says so after each line until one works. It fails if the file has been edited, replaced with something else or made read-only. A file that has been removed is made again.
 - A kill in the middle of a save can leave a hidden draft beside the file, which the next save there removes.
+
+**Other programs' files**
+
+If another program gives a file the game's name, even in the middle of a save, that file keeps the name, whole, and the game says that it couldn't save. There are three limits, all in the instant when a save takes the name:
+- On a disk that can't swap two names in one step, such as NFS, saving still works, but a file that arrives in that instant is replaced.
+- If there's also a kill, a power cut, a disk error or a second such file in that instant, the file may be left under a hidden name in that folder, which begins with `.puppy-`. No save removes it.
+- What a program writes into the game's own file can be lost, if it opened the file before that instant and writes in it or later.
 
 **Coming back**
 - A file that's missing, unreadable, cut short, damaged, not a saved game or open in another running program is refused, and left untouched.

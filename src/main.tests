@@ -301,7 +301,7 @@ test "of two games that are saved under one name at the same time, one is refuse
 type Intrusion = renames_a_file | renames_a_game | makes_a_link | makes_a_folder | writes_in_place
 
 // Returns where its bytes should then be found.
-fn Intrusion.happen(self, contents: [u8]) -> Text {
+fn Intrusion.happen(self, contents: [u8]) -> Path {
   scenarios.main_host().run_function(() => {
     match self {
       :renames_a_file | :renames_a_game => {
@@ -349,7 +349,7 @@ test "whenever something else takes the file's name, it's left whole, and the ga
     if found_at is some(path) {
       say(process, "rest", "[Week 3 of 12")
       expect process.stdout().contains("couldn't be saved in \"p\": something else is already")
-      expect read_file_bytes(path) == contents
+      expect scenarios.main_host().run_function(() => io.read(path)) == contents
       expect file_names().all(name => names.has(name) or name is "p" | "notes")
     }
 

@@ -1,12 +1,19 @@
 // The file that a game is kept in. This is the only module that changes files.
 //
-// A save writes a draft and renames it, so the file is always whole. The lock that keeps other
-// programs out is on the file itself, and each draft is locked before it takes the name. With
-// `io.save` there would be a moment after each save when the game was free for the taking.
+// A save writes a draft and gives it the file's name in one step, so the file is always whole. The
+// lock that keeps other programs out is on the file itself, and each draft is locked before it
+// takes the name. With `io.save` there would be a moment after each save when the game was free for
+// the taking.
+//
+// A rename would destroy whatever had just arrived under that name. So a later save swaps its draft
+// with the file, and then looks at what came out. Anything but the game is swapped back.
+import crc
 import file_details
+import file_trees
 import io
-import system { Overwrite, Stat }
+import system { Stat }
 import tasks
+import unix { FileControl }
 
 pub type SaveFile {
   pub readonly name: Text,  // as the player gave it
@@ -14,12 +21,13 @@ pub type SaveFile {
   held: io.File,                    // open and locked
   pub readonly contents: List<u8>,  // as this program last read or wrote them
   is_name_synced: Bool = false,
+  may_have_drafts: Bool = true,
 }
 
 // Fails if anything has that name already.
 pub fn SaveFile.create(name: Str, contents: [u8]) -> SaveFile fails io.Error {
   path = system.any_path(name)
-  SaveFile { name, path, held: publish(path, contents, replacing: none), contents }
+  SaveFile { name, path, held: publish(path, contents), contents }
 }
 
 // Returns none, without reading the rest, if the file doesn't begin with `header`.
@@ -40,24 +48,34 @@ pub fn SaveFile.is_called(self, name: Str) -> Bool {
 // If this succeeds, the file has these contents, even if it had been removed.
 pub fn SaveFile.write(edit self, contents: [u8]) fails io.Error {
   // Nothing is replaced unless it was just read, and was this game as it was last saved.
-  claim before publish(_, _, replacing) {
-    replacing is none or (last io.File.read_all returned seen and seen == (old self).contents)
+  claim before SaveFile.replace(_, _, _) {
+    last io.File.read_all returned seen and seen == (old self).contents
   }
 
   claim if succeeds { @contents == contents }
 
   found = io.stat_no_follow(@path)
   if found is some(stat) { @recognize(stat) }
-  if found is none or contents != @contents {
-    @held = publish(@path, contents, replacing: found)
-    @contents = contents
-    @is_name_synced = false
+  if @may_have_drafts { @tidy() }
+  if found is none {
+    _ = @adopt(publish(@path, contents), contents)
+  } else if found is some(stat) and contents != @contents {
+    @replace(stat, contents) catch e {
+      @tidy()
+      fail e
+    }
   }
 
   if not @is_name_synced {
     io.sync_parent(@path)
     @is_name_synced = true
   }
+}
+
+// Takes this as the game's file, and returns the one before it, with its contents.
+fn SaveFile.adopt(edit self, take file: io.File, take contents: List<u8>) -> (io.File, List<u8>) {
+  @is_name_synced = false
+  (replace(edit @held, file), replace(edit @contents, contents))
 }
 
 // Fails unless what has the file's name is this game as it was last saved. An exact copy will do,
@@ -92,11 +110,11 @@ fn has_name(file: io.File, path: Path) -> Bool fails io.Error {
   io.stat_no_follow(path) is some(found) and found.is_same_file(file.stat())
 }
 
-// Puts a new file at `path`, as long as what's there is still `replacing`, and returns it locked.
-fn publish(path: Path, contents: [u8], replacing: Stat?) -> io.File fails io.Error {
+// Puts a new file at `path`, unless something has that name, and returns it locked.
+fn publish(path: Path, contents: [u8]) -> io.File fails io.Error {
   file_details.with_parent(path, (folder, name) => {
-    draft = new_draft(folder, name, if replacing is none { :nothing } else { :writable })
-    fill_and_rename(draft, path, contents, replacing) catch e {
+    draft = new_draft(folder, name)
+    fill_and_rename(draft, path, contents) catch e {
       _ = Disk.unlink(draft.handle)  // If this fails too, the next save removes the draft.
       fail e
     }
@@ -106,9 +124,9 @@ fn publish(path: Path, contents: [u8], replacing: Stat?) -> io.File fails io.Err
 }
 
 // Another program that tries to create a file of this name keeps drafts out until it's refused.
-fn new_draft(folder: io.Folder, name: Str, overwrite: Overwrite) -> io.File fails io.Error {
+fn new_draft(folder: io.Folder, name: Str) -> io.File fails io.Error {
   for _ in 0..200 {
-    match Disk.draft(folder.handle, system.raw_name_bytes(name), overwrite, none) {
+    match Disk.draft(folder.handle, system.raw_name_bytes(name), :nothing, none) {
       :ok(handle) => return io.File.of(handle, name)
       :failed(:busy) => _ = tasks.sleep(10ms)
       :failed(reason) => fail folder.error(name, reason)
@@ -118,25 +136,148 @@ fn new_draft(folder: io.Folder, name: Str, overwrite: Overwrite) -> io.File fail
   fail folder.error(name, :busy)
 }
 
-fn fill_and_rename(draft: io.File, path: Path, contents: [u8], replacing: Stat?) fails io.Error {
+fn fill_and_rename(draft: io.File, path: Path, contents: [u8]) fails io.Error {
   // A draft takes the file's name only once it's locked, written in full and on the disk.
   claim before Disk.publish(_, _, _) {
     io.File.lock returned _ and io.File.add(data: contents) returned _ and io.File.sync returned _
   }
 
-  claim before io.File.sync(_) { io.File.add returned _ }
-
-  draft.lock(wait: 0s)
-  draft.add(contents)
-  draft.sync()
-
-  // A sync is slow enough for something else to arrive meanwhile.
-  if io.stat_no_follow(path) != replacing { fail io.error(path, :exists) }
+  fill(draft, contents)
   outcome = Disk.publish(draft.handle, even_if_canceled: true, stays_open: true)
 
   // On a failing disk, a rename that reports an error may still have happened.
   if outcome is not :done and not has_name(draft, path) {
     fail io.error(path, if outcome is :failed(reason) { reason } else { :other })
+  }
+}
+
+fn fill(draft: io.File, contents: [u8]) fails io.Error {
+  claim before io.File.sync(_) { io.File.add returned _ }
+
+  draft.lock(wait: 0s)
+  draft.add(contents)
+  draft.sync()
+}
+
+// Puts a new version in place of the game's file, which was just seen as `found`.
+fn SaveFile.replace(edit self, found: Stat, contents: [u8]) fails io.Error {
+  // Here too, a draft takes the name only once it's locked, written in full and on the disk.
+  claim before exchange(_, _, _) {
+    io.File.lock returned _ and io.File.add(data: contents) returned _ and io.File.sync returned _
+  }
+
+  // The name is taken by a plain rename only on a disk that can't swap.
+  claim before io.Folder.rename(_, _, _, _, _) { last exchange returned false }
+
+  // What came out is removed only once it has been read, and was this game as it was last saved.
+  claim before io.Folder.remove(_, _, _) {
+    last exchange returned true
+      and last has_name_in returned true
+      and last io.File.read_all returned seen
+      and seen == (old self).contents
+  }
+
+  claim if succeeds { @contents == contents }
+
+  file_details.with_parent(copy @path, (folder, name) => {
+    _ = folder.open_to_write(name, create: false, durable: false)  // It may be read-only.
+    (draft, hidden) = draft_to_swap(folder, name, found, contents)
+
+    // A sync is slow enough for something else to arrive meanwhile, and it's best not even moved.
+    if folder.stat(name) != found { fail folder.error(name, :exists) }
+    if not exchange(folder, hidden, name) {
+      folder.rename(hidden, name, durable: false) catch e {
+        if not has_name_in(draft, folder, name) { fail e }
+      }
+
+      _ = @adopt(draft, contents)
+      return
+    }
+
+    (previous, last_saved) = @adopt(draft, contents)
+    if has_name_in(previous, folder, hidden) and previous.read_all() == last_saved {
+      folder.remove(hidden, durable: false)
+      return
+    }
+
+    put_back(folder, hidden, name, @held.stat())
+    _ = @adopt(previous, last_saved)
+    folder.sync()
+    fail folder.error(name, :exists)
+  })
+}
+
+fn has_name_in(file: io.File, folder: io.Folder, name: Str) -> Bool fails io.Error {
+  folder.stat(name) is some(found) and found.is_same_file(file.stat())
+}
+
+// Swaps two names in one step, or returns false if the disk can't. `io.swap` would refuse, since
+// the game has its file open for writing.
+fn exchange(folder: io.Folder, hidden: Str, name: Str) -> Bool fails io.Error {
+  incoming = folder.stat(hidden) else fail folder.error(hidden, :missing)
+  (from, to) = (system.raw_name_bytes(hidden), system.raw_name_bytes(name))
+  outcome = FileControl.swap_in(folder.handle, from, folder.handle, to)
+
+  // On a failing disk, a swap that reports an error may still have happened.
+  if outcome is :failed(reason) and folder.stat(name) != incoming {
+    fail folder.error(name, reason)
+  }
+
+  outcome is not :unsupported
+}
+
+// Undoes the swap that gave `draft` the name. If yet another file has taken the name since, that
+// one keeps it, and the first stays hidden.
+fn put_back(folder: io.Folder, hidden: Str, name: Str, draft: Stat) fails io.Error {
+  var last_placed = draft
+  loop {
+    returning = folder.stat(hidden) else return
+    is_swapped = exchange(folder, hidden, name) catch io.Error { reason: :missing, .. } { false }
+    if not is_swapped { return folder.rename_new(hidden, name, durable: false) }
+    if folder.stat(hidden) is some(out) and out.is_same_file(last_placed) { return }
+    last_placed = returning
+  }
+}
+
+// Writes a draft beside the file, and returns it with its name. A kill just after the swap could
+// leave somebody else's file under that name, so the name says which two files are the game's.
+fn draft_to_swap(folder: io.Folder, name: Str, found: Stat, contents: [u8]) -> (io.File, Text)
+    fails io.Error {
+  unfinished = "{draft_prefix(name)}{Random.below(Int.max_value()).hex(16)}"
+  draft = folder.create_new(unfinished, replacing: name)
+  fill(draft, contents)
+  hidden = "{unfinished}-{mark(found)}-{mark(draft.stat())}"
+  folder.rename_new(unfinished, hidden, durable: false)
+  (draft, hidden)
+}
+
+// The file's own name may be too long to add to.
+fn draft_prefix(name: Str) -> Text { ".puppy-{crc.crc64(0, name).hex(16)}-" }
+
+fn mark(file: Stat) -> Text { "{file.inode}.{file.size}" }
+
+// Removes what failed or killed saves have left. If it can't, the next save tries again.
+fn SaveFile.tidy(edit self) {
+  @may_have_drafts = false
+  file_details.with_parent(@path, (folder, name) => remove_drafts(folder, name)) catch _ {
+    @may_have_drafts = true
+  }
+}
+
+fn remove_drafts(folder: io.Folder, name: Str) fails io.Error {
+  entries = folder.list_names()
+  prefix = draft_prefix(name)
+  for entry in entries {
+    marks = (entry.strip_prefix(prefix) else continue).split('-').list()[1..]
+    if marks.is_empty() or (folder.stat(entry) is some(found) and marks.has(mark(found))) {
+      folder.remove(entry, durable: false)
+    }
+  }
+
+  // A draft from `Disk.draft` is removed by starting another.
+  if entries.any(entry => file_trees.is_unfinished(entry))
+      and Disk.draft(folder.handle, system.raw_name_bytes(name), :any_file, none) is :ok(draft) {
+    _ = Disk.unlink(draft)
   }
 }
 

@@ -116,3 +116,86 @@ test "a read-only file opens, but not an unreadable one or a folder" {
   expect SaveFile.open("p", "p", "game") fails io.Error { reason: :denied, .. }
   expect SaveFile.open(".", ".", "game") fails io.Error { reason: :is_folder, .. }
 }
+
+test "a save keeps the file's permissions, and works with the longest name" {
+  name = each("p", "x".repeat(255))
+  var file = SaveFile.create(name, "one")
+  file_details.chmod("./{name}", 0o640)
+  file.write("two")
+  expect io.read_text("./{name}") == "two" and io.list_names(".") == [name]
+  expect file_details.metadata("./{name}", follow: false)?.mode == 0o640
+}
+
+test "saving works on a disk that can't swap, and leaves alone what came between saves" {
+  Fs.supports_swaps = false
+  Fs.supports_new_renames = each(true, false)
+  Fs.supports_links = each(true, false)
+  var file = SaveFile.create("p", "one")
+  file.write("two")
+  file.write("three")
+  expect io.read_text("p") == "three" and io.list_names(".") == ["p"]
+  expect hold("p") fails io.Error { reason: :busy, .. }
+  io.save("p", "milk")
+  expect file.write("four") fails io.Error { reason: :exists, .. }
+  expect io.read_text("p") == "milk"
+}
+
+test "whichever call of a save fails, even a look, the next save works and leaves no draft" {
+  Fs.supports_swaps = each(true, false)
+  var file = SaveFile.create("p", "one")
+  calls = each(0..=60)
+  Fs.failing_calls = [calls]
+  file.write("two") catch _ {}
+  if calls == 60 { expect not Fs.failing_calls.is_empty() }  // So no call was left out.
+  Fs.failing_calls = []
+  expect hold("p") fails io.Error { reason: :busy, .. }
+  file.write("three")
+  expect io.read_text("p") == "three" and io.list_names(".") == ["p"]
+}
+
+// Goes as far as the swap of a save, just before which another file took the name. Returns the
+// hidden name that this file then has.
+fn swap_out_milk(folder: io.Folder) -> Text {
+  file = SaveFile.create("p", "game one")
+  (_, hidden) = draft_to_swap(folder, "p", file.held.stat(), "game two")
+  io.save("p", "milk tea")
+  expect exchange(folder, hidden, "p")
+  hidden
+}
+
+test "a file that a kill left under a draft's name is never removed, and saving goes on" {
+  folder = io.Folder.open_to_edit(".")
+  hidden = swap_out_milk(folder)
+  var file = SaveFile.open("p", "p", "game") else panic("it has the header")
+  for contents in ["game one", "game two", "game one"] { file.write(contents) }
+  expect io.read_text("p") == "game one" and folder.read_text(hidden) == "milk tea"
+  expect io.list_names(".") == [hidden, "p"] and hidden.starts_with(".puppy-")
+}
+
+test "a file that was swapped out isn't lost, whatever has happened to its name since" {
+  folder = io.Folder.open_to_edit(".")
+  hidden = swap_out_milk(folder)
+  draft = io.open("p")
+  is_replaced = each(false, true)
+  if is_replaced { io.save("p", "eggs") } else { io.remove("p") }
+  put_back(folder, hidden, "p", draft.stat())
+  remove_drafts(folder, "p")
+  expect io.list_names(".").map(name => folder.read_text(name))
+    == if is_replaced { ["milk tea", "eggs"] } else { ["milk tea"] }
+  expect folder.exists("p")
+}
+
+test "whichever step of a save is killed, the next save removes its draft and no other file's" {
+  folder = io.Folder.open_to_edit(".")
+  other = SaveFile.create("q", "game")
+  (_, others_draft) = draft_to_swap(folder, "q", other.held.stat(), "game")
+  var killed = SaveFile.create("p", "game one")
+  Fs.failing_changes = List.filled(1, each(0..8)) + List.filled(20, 0)
+  killed.write("game two") catch _ {}
+  Disk.kill_process()
+  Fs.failing_changes = []
+
+  var file = SaveFile.open("p", "p", "game") else panic("it has the header")
+  file.write("game three")
+  expect io.list_names(".") == [others_draft, "p", "q"]
+}
