@@ -714,3 +714,27 @@ test "whatever your word is, alone on the walk it's said, or uses no stage and y
   expect game.first_stage_after(to_watch) == Scene { place: :park }
   expect game.first_stage_after("say {word}") == Scene { place: :park, word }
 }
+
+// The lines of the trainer's report that each begin on a word.
+fn Game.reported_words(edit self) -> List<Text> {
+  @play("trainer").paragraphs.filter(line => line.starts_with("  \""))
+}
+
+test "punctuation at its ends doesn't make another word" {
+  var game = Game(3)
+  game.type_in(["Pip", "go kitchen", "lure sit ¡ven!", "treat"])
+  for line in ["say ven", "ven！", "say (ven)。", "say ¿VEN?"] {
+    expect game.type_in([line]).starts_with(`You say "ven".`)
+  }
+
+  expect game.type_in(["say :)"]) == "A word needs more than punctuation."
+  expect game.type_in(["home"]).contains(`For "ven" alone, Pip sat 4 times.`)
+  game.type_in(["rest"])
+  expect game.reported_words() == [`  "ven" means sit (50).`]
+  expect game.play("ask ¿ven? kitchen") == game.play("ask ven kitchen")
+}
+
+test "an invisible mark doesn't make another word" {
+  var game = after_lesson(3, ["lure sit ❤\u{fe0f}", "treat", "say ❤"])
+  expect game.reported_words() == ["  \"❤\u{fe0f}\" means sit (50)."]
+}
