@@ -115,3 +115,50 @@ test "a small word is your word, if the question has no other" {
   expect parse("ask {word} garden", [word]) == :ask(Scene { place: :garden, word })
   expect parse("ask {word} garden", []) == :ask(Scene { place: :garden })
 }
+
+// Every character with one of Unicode's properties, such as P for punctuation.
+fn chars_with(property: Str) -> List<Char> {
+  bounds = unicode.property_ranges(property) else panic("{property} is a property")
+  var chars = List<Char>()
+  for range in bounds.chunks(2) {
+    for code in range[0]..=range[1] {
+      chars.push(Char.of(u32(code)) else panic("it's a character"))
+    }
+  }
+
+  chars
+}
+
+const ways_to_type_a_word: List<Text> = ["", "say ", "lure sit ", "ask ", "ask say "]
+
+test "no punctuation counts at a word's ends, in any script, but it does inside" {
+  start = each(ways_to_type_a_word)
+  marks = chars_with("P")
+  expect marks.has('¡') and marks.has('。') and marks.has('_') and not marks.has('+')
+  for mark in marks {
+    for typed in ["{mark}Zib", "zib{mark}", "{mark}({mark}zib!{mark}"] {
+      expect command("{start}{typed}") == command("{start}zib")
+    }
+
+    expect command("say z{mark}ib") != command("say zib")
+    expect command("say {mark}{mark}") fails Refusal { .. }
+  }
+}
+
+test "no invisible character counts anywhere in a word, or hides its punctuation" {
+  start = each(ways_to_type_a_word)
+  marks = chars_with("Default_Ignorable_Code_Point")
+  expect marks.has('\u{ad}') and marks.has('\u{200f}') and marks.has('\u{e0fff}')
+  for mark in marks {
+    for typed in ["{mark}zib", "z{mark}IB{mark}", "{mark}¡{mark}zib{mark}!{mark}"] {
+      expect command("{start}{typed}") == command("{start}zib")
+    }
+
+    expect command("say {mark}") fails Refusal { .. }
+    expect command("say {mark}!{mark}") fails Refusal { .. }
+  }
+}
+
+test "a symbol is part of a word, even at its end" {
+  for symbol in chars_with("S") { expect command("say zib{symbol}") != command("say zib") }
+}
