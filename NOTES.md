@@ -16,6 +16,8 @@ None.
 10. Loading gives me my own game or a refusal, never a different puppy.
 11. The trainer never names a faint belief, unless I type `beliefs all`.
 12. On the walk, typing one of my words alone either says it or uses no stage.
+13. Every word that the game shows as mine, typed back after `say`, is that same word.
+14. A game that I saved with an earlier version still loads. Its words keep their own meanings, and each is still said by the lines that said it before.
 
 ## Other rules
 **Choosing**
@@ -55,7 +57,10 @@ None.
 - The walk has eight stages, with one try each, and no treats, lures, pouch or other belongings. Enter does nothing there, so that a stage isn't lost by accident.
 
 **Typing**
-- A word is anything without spaces. Case doesn't count, and nor do quotes, straight or not, or `! ? . , …` at its ends.
+- A word is anything without spaces. Two spellings are one word if they differ only in case, in punctuation at their ends, in invisible characters, or in whether an accent is typed apart from its letter. That goes for `ask` too, and for the names of things in it.
+- Punctuation is what Unicode classes as that, which has `#`, `*`, `@` and `-`, but not symbols such as `+`, `$` and `~`. Invisible characters are its default ignorable ones. A word with nothing else in it is refused.
+- A mark that changes the direction of text is invisible too, so a word may have one, but it's never shown. In the puppy's name or a file's, it's refused.
+- An earlier game keeps its words as it showed them, even "fuss" for "Fuß", ":)", or both "¡ven" and "ven". A spelling that fits several of them means the one that it meant before, or else the one with no punctuation at its ends, or else the first that was said.
 - A word that has been said on an outing can be typed alone, unless it's also a command. At home, a place's name always means the place.
 - `wait quietly` says nothing and watches, on any outing or walk. So does `wait`, except that on the walk it's refused if "wait" is one of your words.
 - The game tells you that a word needs `say` when you first say it, in the walk's opening and in the reminder after `--load`. The opening never advises a line that would be refused.

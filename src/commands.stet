@@ -2,6 +2,7 @@
 import unicode
 import ./calendar { Week, last_week }
 import ./outing { Signal }
+import ./spelling
 import ./world { Action, Detail, Place, Scene, Sight }
 
 pub type Command =
@@ -41,15 +42,19 @@ pub fn parse(
 ) -> Command {
   claim if succeeds { result is not :name(_) }
 
-  words = split(line)
-  match words.map(word => word[..]) {
+  // A word may have any invisible character, since one that's unsafe is never shown.
+  refuse_unprintable(spelling.visible(line))
+  typed = split(line)
+  folded = typed.map(word => unicode.name_key(word))
+  match folded.map(word => word[..]) {
     [] => :blank
     ["go", place] | ["go", "to", place] | ["go", "to", "the", place] => parse_destination(place)
     ["go", ..] => fail refusal("Go where? For example: go kitchen")
-    ["say", word] => :signal(Signal { word: parse_word(word) })
+    ["say", _] => :signal(Signal { word: parse_word(typed[1], known_words) })
     ["say", ..] => fail refusal("Say one word, of your own invention. For example: say zib")
     ["lure", trick] => :signal(Signal { lure: parse_trick(trick) })
-    ["lure", trick, word] => :signal(Signal { word: parse_word(word), lure: parse_trick(trick) })
+    ["lure", trick, _] =>
+      :signal(Signal { word: parse_word(typed[2], known_words), lure: parse_trick(trick) })
     ["lure", ..] => fail refusal("Name a trick, and a word if you like. For example: lure sit zib")
     ["wait"] if is_walking and is_wait_a_word(known_words) =>
       fail refusal("Type say wait to say your word, or wait quietly to say nothing.")
@@ -64,37 +69,48 @@ pub fn parse(
     ["trainer"] => :trainer
     ["beliefs"] => :beliefs
     ["beliefs", "all"] => :all_beliefs
-    ["ask", ..] => :ask(parse_scene(words[1..], known_words))
+    ["ask", ..] => :ask(parse_scene(typed[1..], known_words))
     ["help"] | ["?"] => :help
     ["save"] => :request(:save(none))
-    ["save", ..] => :request(:save(after_first_word(line)))
+    ["save", ..] => {
+      refuse_unprintable(line)
+      :request(:save(after_first_word(line)))
+    }
     ["quit"] => :request(:quit)
     [word] if is_home and Place.from_name(word) is some(place) => :go(place)
-    [word] if known_words.has(unpunctuated(word)) => :signal(Signal { word: unpunctuated(word) })
+    [_] if spelling.find(typed[0], known_words) is some(word) => :signal(Signal { word })
     [word] if Place.from_name(word) is some(place) => :go(place)
     else =>
       fail refusal("That isn't a command. Type help for the list, or say WORD for a new word.")
   }
 }
 
-pub fn is_wait_a_word(known_words: [Text]) -> Bool { known_words.has("wait") }
+pub fn is_wait_a_word(known_words: [Text]) -> Bool {
+  spelling.find("wait", known_words) is not none
+}
 
-// Returns true if typing this word by itself would do something other than say it.
+// Returns true if typing this word by itself, as it looks, would do something other than say it.
 pub fn needs_say(word: Text) -> Bool {
-  command = parse(word, [word]) catch _ { return true }
-  command != :signal(Signal { word })
+  seen = spelling.visible(word)
+  command = parse(seen, [seen]) catch _ { return true }
+  not seen.is_empty() and command != :signal(Signal { word: seen })
 }
 
 // Reads the answer to the question of the puppy's name.
 pub fn parse_name(line: Str) -> Command {
-  if split(line) == ["quit"] { return :request(:quit) }
-  if split(line) == ["help"] { return :help }
-  name = printable_words(line).join(" ")
+  refuse_unprintable(line)
+  name = split(line).join(" ")
+  if unicode.name_key(name) == "quit" { return :request(:quit) }
+  if unicode.name_key(name) == "help" { return :help }
   :name(if name.is_empty() { none } else { name })
 }
 
-// The line's words, in lower case.
-fn split(line: Str) -> List<Text> { printable_words(unicode.name_key(line)) }
+fn split(line: Str) -> List<Text> {
+  unicode
+    .split_where(line, c => c.is_space())
+    .filter(word => not word.is_empty())
+    .map(word => copy word)
+}
 
 // The rest of the line as it was typed, with its capitals and inner spaces.
 fn after_first_word(line: Str) -> Text {
@@ -102,27 +118,15 @@ fn after_first_word(line: Str) -> Text {
   unicode.trim(trimmed[unicode.split_where(trimmed, c => c.is_space())[0].size..])
 }
 
-fn printable_words(line: Str) -> List<Text> {
-  words = unicode.split_where(line, c => c.is_space()).filter(word => not word.is_empty())
-  if words.any(word => word.chars.any(c => c.is_unsafe_to_print())) {
+fn refuse_unprintable(line: Str) {
+  if line.chars.any(c => c.is_unsafe_to_print() and not c.is_space()) {
     fail refusal("That line has characters that can't be printed.")
   }
-
-  words.map(word => copy word)
 }
 
-// To a puppy, Zib! and "zib" are the same sound.
-fn unpunctuated(word: Str) -> Text {
-  unicode.trim_where(word, c => is_quote(c) or c is '!' | '?' | '.' | ',' | '…')
-}
-
-// Straight, curly, angled, cornered or full-width.
-fn is_quote(c: Char) -> Bool {
-  c is '"' | '\'' | '‘'..='\u{201f}' | '«' | '»' | '‹' | '›' | '「'..='』' | '\u{ff02}' | '\u{ff07}'
-}
-
-fn parse_word(typed: Str) -> Text {
-  word = unpunctuated(typed)
+// One of the player's words, or else a new one.
+fn parse_word(typed: Str, known_words: [Text]) -> Text {
+  word = spelling.find(typed, known_words) else spelling.shown(typed)
   if word.is_empty() { fail refusal("A word needs more than punctuation.") }
   word
 }
@@ -150,31 +154,37 @@ const fillers: List<Text> = ["a", "about", "and", "at", "in", "my", "on", "the",
 // Reads a question for the trainer, such as "zib in the garden with a squirrel".
 fn parse_scene(words: [Text], known_words: [Text]) -> Scene {
   var place: Place? = none, scene = Scene { place: :park }, at = 0
-  var small_word: Text? = none  // one of the player's words that may only be a filler here
+  var small_words = Set<Text>()  // fillers, which may also be the player's words
   while at < words.size {
-    word = unpunctuated(words[at])
+    typed = words[at]
     at += 1
-    if word == "say" and at < words.size {
-      set_once(edit scene.word, parse_word(words[at]), "word")
+
+    // A word from an earlier game, such as "(dog)", still isn't the name of a thing.
+    earlier = spelling.earlier_key(typed)
+    name = if known_words.has(earlier) { earlier } else { spelling.key(typed) }
+    if name == "say" and at < words.size {
+      set_once(edit scene.word, parse_word(words[at], known_words), "word")
       at += 1
-    } else if word == "lure" and at < words.size {
-      set_once(edit scene.lure, parse_trick(unpunctuated(words[at])), "lure")
+    } else if name == "lure" and at < words.size {
+      set_once(edit scene.lure, parse_trick(spelling.key(words[at])), "lure")
       at += 1
-    } else if Place.from_name(word) is some(named) {
+    } else if Place.from_name(name) is some(named) {
       set_once(edit place, named, "place")
-    } else if Sight.from_name(word) is some(sight) {
+    } else if Sight.from_name(name) is some(sight) {
       set_once(edit scene.sight, sight, "distraction")
-    } else if Detail.from_name(word) is some(detail) {
+    } else if Detail.from_name(name) is some(detail) {
       scene.details.push(detail)
-    } else if fillers.has(word) {
-      if known_words.has(word) and small_word is none { small_word = word }
-    } else if known_words.has(word) {
+    } else if fillers.has(name) {
+      small_words.add(typed)
+    } else if spelling.find(typed, known_words) is some(word) {
       set_once(edit scene.word, word, "word")
     } else {
-      fail refusal("The trainer doesn't follow \"{word}\". {how_to_ask()}")
+      unknown = parse_word(typed, known_words)
+      fail refusal("The trainer doesn't follow \"{unknown}\". {how_to_ask()}")
     }
   }
 
+  small_word = small_words.filter_map(typed => spelling.find(typed, known_words)).first()
   Scene { ..scene, place: place else :park, word: scene.word else small_word }
 }
 

@@ -81,6 +81,7 @@ test "slips are refused" {
     "diary 13",
     "say a\u{1b}b",
     "save a\u{0}b",
+    "save a\u{202e}b",
   )
   expect command(line) fails Refusal { .. }
 }
@@ -161,4 +162,74 @@ test "no invisible character counts anywhere in a word, or hides its punctuation
 
 test "a symbol is part of a word, even at its end" {
   for symbol in chars_with("S") { expect command("say zib{symbol}") != command("say zib") }
+}
+
+expect parse_name("Pi\u{202e}p") fails Refusal { .. }
+expect command("say a\u{202e}b") == :signal(Signal { word: "ab" })
+expect needs_say("ho\u{ad}me") and not needs_say("(home)") and not needs_say("\u{200b}")
+
+test "on the walk, wait is refused if it spells your word, however that's shown" {
+  word = each("wait", "wait\u{200b}", "¡wait")
+  expect parse("wait", [word], is_walking: true) fails Refusal { .. }
+  expect parse(each("say wait", "wait!"), [word], is_walking: true) == :signal(Signal { word })
+}
+
+// A few pieces, so that generated spellings often differ only slightly.
+table Piece  | text: Str {
+  ven        | "ven"
+  capital    | "VEN"
+  sharp_s    | "ß"
+  double_s   | "SS"
+  sigma      | "Σ"
+  dotted_i   | "İ"
+  iota_below | "\u{345}"
+  accent     | "\u{301}"
+  heart      | "❤"
+  selector   | "\u{fe0f}"
+  joiner     | "\u{200d}"
+  bang       | "!"
+  quote      | "“"
+  inverted   | "¡"
+  bracket    | ")"
+  dog        | "dog"
+  wait       | "wait"
+}
+
+type Spelling = List<Piece> where 1 <= it.size <= 4
+
+fn spelled(pieces: Spelling) -> Text { pieces.map(piece => piece.text).join("") }
+
+// The word that the earlier program made of a spelling, going by its NOTES.md.
+fn earlier_word(typed: Str) -> Text {
+  unicode.trim_where(unicode.name_key(typed), c => c is '!' | '“')
+}
+
+// Says each spelling in turn, and adds the words that are new.
+fn say_all(edit words: List<Text>, spellings: [Spelling]) {
+  for pieces in spellings {
+    said = parse("say {spelled(pieces)}", words) catch _ { continue }
+    if said is :signal(Signal { word: some(word), .. }) { words.push_unique(word) }
+  }
+}
+
+test "an earlier game's words are still said by the same lines, whatever is said later" (
+  earlier: List<Spelling>,
+  later: List<Spelling>,
+) {
+  lines = earlier.map(pieces => spelled(pieces)).filter(typed => earlier_word(typed) != "")
+  var words = Set.of(lines.map(typed => earlier_word(typed))).keys()
+  say_all(edit words, later)
+  for typed in lines {
+    word = earlier_word(typed)
+    expect parse("say {typed}", words) == :signal(Signal { word })
+    expect parse("lure sit {typed}", words) == :signal(Signal { word, lure: :sit })
+    if typed != "wait" { expect parse(typed, words) == :signal(Signal { word }) }
+    if word != "dog" {
+      expect parse("ask {typed}", words) == :ask(Scene { place: :park, word })
+    }
+  }
+
+  for word in words {
+    expect parse("say {word}", words) == :signal(Signal { word })
+  }
 }

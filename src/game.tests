@@ -686,7 +686,7 @@ test "on an outing, wait and wait quietly both watch, even if your word is wait 
 
 // Every word in the help and every place's name, so that any command is among them, even a new one.
 fn words_that_the_game_uses() -> List<Text> {
-  in_help = help.lines().join(" ").lower_ascii().split_in(ascii_set(" ,.:'\"")).list()
+  in_help = help.lines().join(" ").lower_ascii().split_in(ascii_set(" -,.:'\"")).list()
   Set.of(in_help.filter(word => word.bytes.any(c => c.is_letter())).map(word => copy word))
     .union(Set.of(Place.all.map(place => copy place.name)))
     .keys()

@@ -147,6 +147,30 @@ test "a game that an earlier version saved loads, and carries on like a new one"
   })
 }
 
+// The program saved this while "¡ven" and "ven" were two words. It had seed 3, and these lines:
+// Pip / go kitchen / lure sit ¡ven! / treat / say ven / say :) / say Fuß / save o
+const save_with_earlier_words: [u8] = embed "../test/before_spelling.save"
+
+test "an earlier game's words stay apart, and the same lines say them" with scenarios {
+  with_tool(() => {
+    write_file("o", save_with_earlier_words)
+    told = play("--load o", "say ¡ven! / ven / :) / Fuß / home / rest").lines()
+    expect told.filter(line => line.starts_with("You say")) == [
+      `You say "¡ven". Pip sits, tail sweeping.`,
+      `You say "ven". Pip snatches the food, and swallows the evidence.`,
+      `You say ":)". Pip sits with a small thump.`,
+      `You say "fuss". Pip comes to you, all wag.`,
+    ]
+    expect told.filter(line => line.starts_with(`  "`)) == [
+      `  "¡ven" means sit (50).`,
+      `  "ven" means nothing to Pip yet.`,
+      `  ":)" means nothing to Pip yet.`,
+      `  "fuss" means nothing to Pip yet.`,
+    ]
+    expect not told.any(line => line.contains("new"))
+  })
+}
+
 test "a file that isn't a whole game is refused, and left as it was" with scenarios {
   with_tool(() => {
     _ = play("", "Pip / save p / go kitchen / wait")

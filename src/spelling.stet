@@ -1,0 +1,55 @@
+// When two spellings are one word, and how a word is shown. The rest of the game knows a word only
+// by the text that it's shown as.
+import unicode
+
+// Returns the word in `known_words` that this is a spelling of.
+//
+// A game that was saved under the earlier rule may have several words that now differ too little,
+// such as "¡ven" and "ven", or one that's only punctuation. So the closer matches come first.
+pub fn find(typed: Str, known_words: [Text]) -> Text? {
+  if known_words.has(typed) { return typed }
+  for close in [earlier_key(typed), earlier_key(shown(typed))] {
+    if known_words.has(close) { return close }
+  }
+
+  wanted = key(typed)
+  if wanted.is_empty() { return none }
+  known_words.first_where(word => key(word) == wanted)
+}
+
+// Spellings have the same key if they differ only in case, in punctuation at their ends or in
+// invisible characters. It's empty if there's nothing else.
+pub fn key(typed: Str) -> Text {
+  unicode.trim_where(unicode.name_key(visible(typed)), is_punctuation)
+}
+
+// How words were told apart, and stored, before all punctuation and invisible characters were
+// ignored. Saved games depend on it, so it mustn't change.
+pub fn earlier_key(typed: Str) -> Text {
+  unicode.trim_where(unicode.name_key(typed), c => is_quote(c) or c is '!' | '?' | '.' | ',' | '…')
+}
+
+// How a new word is shown. It's empty if there's only punctuation and invisible characters. One
+// that comes after a letter or a symbol is kept, since it may change how that looks, as in an
+// emoji.
+pub fn shown(typed: Str) -> Text {
+  (_, from_start) = unicode.split_prefix_where(typed, is_ignored_at_ends)
+  (core, ending) = unicode.split_suffix_where(from_start, is_ignored_at_ends)
+  (marks, _) = unicode.split_prefix_where(ending, unicode.is_default_ignorable)
+  unicode.name_key(without("{core}{marks}", c => c.is_unsafe_to_print()))
+}
+
+pub fn visible(text: Str) -> Text { without(text, unicode.is_default_ignorable) }
+
+fn without(text: Str, is_dropped: fn(Char) -> Bool) -> Text {
+  unicode.split_where(text, is_dropped).join("")
+}
+
+fn is_ignored_at_ends(c: Char) -> Bool { is_punctuation(c) or unicode.is_default_ignorable(c) }
+
+fn is_punctuation(c: Char) -> Bool { unicode.category(c).label.starts_with("P") }
+
+// Straight, curly, angled, cornered or full-width.
+fn is_quote(c: Char) -> Bool {
+  c is '"' | '\'' | '‘'..='\u{201f}' | '«' | '»' | '‹' | '›' | '「'..='』' | '\u{ff02}' | '\u{ff07}'
+}
