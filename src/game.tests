@@ -738,3 +738,19 @@ test "an invisible mark doesn't make another word" {
   var game = after_lesson(3, ["lure sit ❤\u{fe0f}", "treat", "say ❤"])
   expect game.reported_words() == ["  \"❤\u{fe0f}\" means sit (50)."]
 }
+
+test "a word is shown as it was first typed, in lower case" {
+  (first, second, word) = each(
+    ("Fuß", "FUSS", "fuß"),
+    ("κάτσες", "ΚΆΤΣΕΣ", "κάτσες"),
+    ("ΚΆΤΣΕΣ!", "κάτσεσ", "κάτσες"),
+    ("Lie-Down!", "lie-down", "lie-down"),
+  )
+  var game = Game(3)
+  game.type_in(["Pip", "go kitchen"])
+  expect game.type_in(["lure sit {first}"]).starts_with("You say \"{word}\", and")
+  expect game.type_in(["treat", "say {second}"]).starts_with("You say \"{word}\".")
+  expect game.type_in(["home"]).contains("For \"{word}\" alone")
+  expect game.type_in(["rest", "beliefs"]).contains("\"{word}\" anywhere -> sit (50)")
+  expect game.reported_words() == ["  \"{word}\" means sit (50)."]
+}
