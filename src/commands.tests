@@ -233,3 +233,26 @@ test "an earlier game's words are still said by the same lines, whatever is said
     expect parse("say {word}", words) == :signal(Signal { word })
   }
 }
+
+test "any letter is shown as its own lower case, and its other cases say the same word" {
+  for letter in chars_with("L").filter(c => unicode.is_upper(c) or unicode.is_lower(c)) {
+    typed = "a{letter}"
+    word = unicode.lower(typed)
+    expect parse("say ({typed})", []) == :signal(Signal { word })
+    for other in [copy typed, copy word, unicode.fold_full(typed), unicode.nfd(typed)] {
+      expect parse("say {other}", [word]) == :signal(Signal { word })
+    }
+  }
+}
+
+test "a word that's shown, typed back, is the same word, whether or not it's been said" (
+  spellings: List<Spelling>,
+) {
+  var words = List<Text>()
+  say_all(edit words, spellings)
+  for at, word in words {
+    expect word == unicode.lower(word)
+    expect parse("say {word}", words) == :signal(Signal { word })
+    expect parse("say {word}", words[..at]) == :signal(Signal { word })
+  }
+}

@@ -1,3 +1,4 @@
+import unicode
 import ./insight
 import ./model { Model, strengths_in }
 import ./outing { Event }
@@ -753,4 +754,19 @@ test "a word is shown as it was first typed, in lower case" {
   expect game.type_in(["home"]).contains("For \"{word}\" alone")
   expect game.type_in(["rest", "beliefs"]).contains("\"{word}\" anywhere -> sit (50)")
   expect game.reported_words() == ["  \"{word}\" means sit (50)."]
+}
+
+test "all through a game, a word is only ever shown as it was first typed" {
+  var game = Game(3), shown = ""
+  lines: List<Str> = ["Pip", "go kitchen", "lure sit ¡Fuß!", "t", "FUSS", "t", "home", "rest"]
+    + ["beliefs all", "ask FUSS", "ask say FUSS kitchen"]
+    + ["rest"; 11]
+    + ["FUSS"; 8]
+    + ["trainer", "beliefs", "diary"]
+  for line in lines {
+    shown.add("{game.type_in([line])}\n{game.reminder().join("\n")}\n")
+  }
+
+  expect game.phase is :finished(_) and shown.contains("Your words: fuß.")
+  expect unicode.fold_full(shown).count("fuss") == shown.count("fuß") and not shown.contains("¡")
 }
