@@ -25,7 +25,8 @@ test "a file's name is the rest of the line, as it was typed" {
 test "a word is the same however it's typed" {
   expect command(each("say zib", "say \"Zib!\"", "zib", "ZIB!")) == :signal(Signal { word: "zib" })
   expect command(each("say 'zib'", "say zib?", "zib...", "zib,")) == :signal(Signal { word: "zib" })
-  expect command("say ÉCOUTE") == command("say e\u{301}coute")
+  word = each("écoute", "e\u{301}coute")
+  expect parse(each("say ÉCOUTE", "say e\u{301}coute"), [word]) == :signal(Signal { word })
 }
 
 expect command("say “zib”") == command("say zib")

@@ -36,7 +36,7 @@ pub fn shown(typed: Str) -> Text {
   (_, from_start) = unicode.split_prefix_where(typed, is_ignored_at_ends)
   (core, ending) = unicode.split_suffix_where(from_start, is_ignored_at_ends)
   (marks, _) = unicode.split_prefix_where(ending, unicode.is_default_ignorable)
-  unicode.name_key(without("{core}{marks}", c => c.is_unsafe_to_print()))
+  unicode.lower(without("{core}{marks}", c => c.is_unsafe_to_print()))
 }
 
 pub fn visible(text: Str) -> Text { without(text, unicode.is_default_ignorable) }
