@@ -770,3 +770,13 @@ test "all through a game, a word is only ever shown as it was first typed" {
   expect game.phase is :finished(_) and shown.contains("Your words: fuß.")
   expect unicode.fold_full(shown).count("fuss") == shown.count("fuß") and not shown.contains("¡")
 }
+
+test "the first turn with a word says that it's new" {
+  (first, second, words) = each(("bırak", "BIRAK", 2), ("¡ven!", "ven", 1), ("❤\u{fe0f}", "❤", 1))
+  var game = Game(3)
+  game.type_in(["Pip", "go kitchen"])
+  expect game.type_in(["lure sit {first}"]).contains("is a new word")
+  expect game.type_in(["treat", "say {second}"]).contains("is a new word") == (words == 2)
+  game.type_in(["home", "rest"])
+  expect game.reported_words().size == words
+}
