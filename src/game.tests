@@ -780,3 +780,24 @@ test "the first turn with a word says that it's new" {
   game.type_in(["home", "rest"])
   expect game.reported_words().size == words
 }
+
+table Spelling | typed: Str {
+  plain        | "bırak"
+  capitals     | "BIRAK"
+  punctuated   | "(bırak)"
+  command      | "home"
+  refused      | ":)"
+}
+
+test "whatever is typed, a word is called new just when it's added to your words" (
+  seed: u16,
+  moves: List<(Move, Spelling)>,
+) {
+  var game = Game(seed)
+  game.type_in(["Pip"])
+  for line in moves.flat_map(((move, spelling)) => move.lines(spelling.typed)) {
+    known = game.words.size
+    news = game.play(line).paragraphs.filter(paragraph => paragraph.contains("is a new word"))
+    expect news == game.words[known..].map(word => "(\"{word}\" is a new word to Pip.)")
+  }
+}
