@@ -60,6 +60,7 @@ None.
 - A word is anything without spaces. Two spellings are one word if they differ only in case, in punctuation at their ends, in invisible characters, or in whether an accent is typed apart from its letter. That goes for `ask` too, and for the names of things in it.
 - Punctuation is what Unicode classes as that, which has `#`, `*`, `@` and `-`, but not symbols such as `+`, `$` and `~`. Invisible characters are its default ignorable ones. A word with nothing else in it is refused.
 - A word becomes yours when you first say it on an outing. From then on it's shown everywhere as you typed it that time, in lower case and without the punctuation at its ends. Any other word, on the walk or in `ask`, is shown in that way from the line that it's in.
+- The turn on which a word becomes yours says that it's new, even if the puppy misses it.
 - A mark that changes the direction of text is invisible too, so a word may have one, but it's never shown. In the puppy's name or a file's, it's refused.
 - An earlier game keeps its words as it showed them, even "fuss" for "Fuß", ":)", or both "¡ven" and "ven". A spelling that fits several of them means the one that it meant before, or else the one with no punctuation at its ends, or else the first that was said.
 - A word that has been said on an outing can be typed alone, unless it's also a command. At home, a place's name always means the place.

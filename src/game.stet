@@ -277,6 +277,7 @@ fn Game.take_turn(edit self, signal: Signal) -> List<Text> {
   var reply: List<Text> = [story.event(@name, event, outing.turns_taken)]
   if signal.word is some(word) and not @words.has(word) {
     @words.push(word)
+    reply.push("(\"{word}\" is a new word to {@name}.)")
     reply.append(notes_on_say([word]))
   }
 
