@@ -42,6 +42,14 @@ pub fn parse(
 ) -> Command {
   claim if succeeds { result is not :name(_) }
 
+  // On the walk, one of the player's words alone gives no signal but that word.
+  claim if succeeds and is_walking and split(line) is [alone] {
+    result is not :blank
+      and if spelling.find(alone, known_words) is some(word) and result is :signal(signal) {
+        signal.word == word
+      }
+  }
+
   // A word may have any invisible character, since one that's unsafe is never shown.
   refuse_unprintable(spelling.visible(line))
   typed = split(line)
@@ -56,7 +64,7 @@ pub fn parse(
     ["lure", trick, _] =>
       :signal(Signal { word: parse_word(typed[2], known_words), lure: parse_trick(trick) })
     ["lure", ..] => fail refusal("Name a trick, and a word if you like. For example: lure sit zib")
-    ["wait"] if is_walking and is_wait_a_word(known_words) =>
+    ["wait"] if is_walking and spelling.find(typed[0], known_words) is not none =>
       fail refusal("Type say wait to say your word, or wait quietly to say nothing.")
     ["wait"] | ["wait", "quietly"] => :signal(Signal {})
     ["treat"] | ["t"] => :treat
@@ -85,8 +93,10 @@ pub fn parse(
   }
 }
 
-pub fn is_wait_a_word(known_words: [Text]) -> Bool {
-  spelling.find("wait", known_words) is not none
+// What to type on the walk to say nothing.
+pub fn how_to_wait(known_words: [Text]) -> Str {
+  _ = parse("wait", known_words, is_walking: true) catch _ { return "wait quietly" }
+  "wait"
 }
 
 // Returns true if typing this word by itself, as it looks, would do something other than say it.
@@ -126,6 +136,9 @@ fn refuse_unprintable(line: Str) {
 
 // One of the player's words, or else a new one.
 fn parse_word(typed: Str, known_words: [Text]) -> Text {
+  // A word that's typed as it's shown is never refused, or taken for another.
+  claim if known_words.has(typed) and not typed.is_empty() { succeeds and result == typed }
+
   word = spelling.find(typed, known_words) else spelling.shown(typed)
   if word.is_empty() { fail refusal("A word needs more than punctuation.") }
   word

@@ -375,7 +375,7 @@ fn Game.start_walk(edit self) -> List<Text> {
 
   @phase = :walking(Walk())
   words = if @words.is_empty() { "none" } else { story.listed(@words) }
-  wait = if commands.is_wait_a_word(@words) { "wait quietly" } else { "wait" }
+  wait = commands.how_to_wait(@words)
   opening: List<Text> = [
     "",
     "THE WALK",
