@@ -68,6 +68,7 @@ None.
 - The game tells you that a word needs `say` when you first say it, in the walk's opening and in the reminder after `--load`. The opening never advises a line that would be refused.
 - In a question for the trainer, the name of a place, a distraction or a belonging means that thing, even if it's also your word. To ask about the word, put `say` before it. If your word is a small one, such as "in", it counts only in a question that names no other.
 - The game ends with exit code 0 on `quit` or at the end of input, 1 if input can't be read or a game can't be loaded, and 2 for a bad option, such as `--load` with `--seed`.
+- Output that can't be written ends the game with code 101. If it's a pipe whose reader has gone, the game ends quietly instead, and a shell shows 141.
 
 **Saving**
 - At the first question, `save FILE` is the puppy's name, like any line but `help` and `quit`.
@@ -92,4 +93,4 @@ If another program gives a file the game's name, even in the middle of a save, t
 **Quitting**
 - From the first outing until the walk is over, `quit` only warns unless the file holds the game as it stands. Another `quit` as the very next line leaves. Any other line in between, even a blank or refused one, brings the warning back.
 - A player who has only rested gets no warning, even on the walk.
-- The end of input always leaves at once.
+- The end of input always leaves at once, with no warning, and so does Ctrl-C.
