@@ -112,6 +112,9 @@ fn has_name(file: io.File, path: Path) -> Bool fails io.Error {
 
 // Puts a new file at `path`, unless something has that name, and returns it locked.
 fn publish(path: Path, contents: [u8]) -> io.File fails io.Error {
+  // It's the rename itself that refuses, so nothing can arrive after a last look.
+  claim before Disk.draft(_, _, overwrite, _) { overwrite == :nothing }
+
   file_details.with_parent(path, (folder, name) => {
     draft = new_draft(folder, name)
     fill_and_rename(draft, path, contents) catch e {
