@@ -11,7 +11,7 @@ import crc
 import file_details
 import file_trees
 import io
-import system { Stat }
+import system { FsError, Stat }
 import tasks
 import unix { FileControl }
 
@@ -94,20 +94,25 @@ fn hold(path: Path) -> io.File fails io.Error {
     :failed(reason) => fail io.error(path, reason)
   }
 
-  kind = file.stat().kind
-  if kind != :file {
-    fail io.error(path, if kind == :folder { :is_folder } else { :not_file })
+  opened = file.stat()
+  if opened.kind != :file {
+    fail io.error(path, if opened.kind == :folder { :is_folder } else { :not_file })
   }
 
   file.lock(wait: 0s)
 
   // That program lets go of a file once a save has replaced it.
-  if not has_name(file, path) { fail io.error(path, :busy) }
+  if not is_file(io.stat_no_follow(path), opened) { fail io.error(path, :busy) }
   file
 }
 
-fn has_name(file: io.File, path: Path) -> Bool fails io.Error {
-  io.stat_no_follow(path) is some(found) and found.is_same_file(file.stat())
+// Says whether what was found under a name is this very file.
+fn is_file(found: Stat?, file: Stat) -> Bool { found is some(stat) and stat.is_same_file(file) }
+
+// Handles an error from giving `file` a name. On a failing disk, a rename or a swap that reports an
+// error may still have happened, and then it counts as done.
+fn fail_unless_named(folder: io.Folder, name: Str, file: Stat, reason: FsError) fails io.Error {
+  if not is_file(folder.stat(name), file) { fail folder.error(name, reason) }
 }
 
 // Puts a new file at `path`, unless something has that name, and returns it locked.
@@ -117,7 +122,7 @@ fn publish(path: Path, contents: [u8]) -> io.File fails io.Error {
 
   file_details.with_parent(path, (folder, name) => {
     draft = new_draft(folder, name)
-    fill_and_rename(draft, path, contents) catch e {
+    fill_and_rename(folder, name, draft, contents) catch e {
       _ = Disk.unlink(draft.handle)  // If this fails too, the next save removes the draft.
       fail e
     }
@@ -139,7 +144,7 @@ fn new_draft(folder: io.Folder, name: Str) -> io.File fails io.Error {
   fail folder.error(name, :busy)
 }
 
-fn fill_and_rename(draft: io.File, path: Path, contents: [u8]) fails io.Error {
+fn fill_and_rename(folder: io.Folder, name: Str, draft: io.File, contents: [u8]) fails io.Error {
   // A draft takes the file's name only once it's locked, written in full and on the disk.
   claim before Disk.publish(_, _, _) {
     io.File.lock returned _ and io.File.add(data: contents) returned _ and io.File.sync returned _
@@ -147,10 +152,9 @@ fn fill_and_rename(draft: io.File, path: Path, contents: [u8]) fails io.Error {
 
   fill(draft, contents)
   outcome = Disk.publish(draft.handle, even_if_canceled: true, stays_open: true)
-
-  // On a failing disk, a rename that reports an error may still have happened.
-  if outcome is not :done and not has_name(draft, path) {
-    fail io.error(path, if outcome is :failed(reason) { reason } else { :other })
+  if outcome is not :done {
+    reason: FsError = if outcome is :failed(given) { given } else { :other }
+    fail_unless_named(folder, name, draft.stat(), reason)
   }
 }
 
@@ -175,7 +179,7 @@ fn SaveFile.replace(edit self, found: Stat, contents: [u8]) fails io.Error {
   // What came out is removed only once it has been read, and was this game as it was last saved.
   claim before io.Folder.remove(_, _, _) {
     last exchange returned true
-      and last has_name_in returned true
+      and last is_file returned true
       and last io.File.read_all returned seen
       and seen == (old self).contents
   }
@@ -183,14 +187,14 @@ fn SaveFile.replace(edit self, found: Stat, contents: [u8]) fails io.Error {
   claim if succeeds { @contents == contents }
 
   file_details.with_parent(copy @path, (folder, name) => {
-    _ = folder.open_to_write(name, create: false, durable: false)  // It may be read-only.
+    fail_if_read_only(folder, name)
     (draft, hidden) = draft_to_swap(folder, name, found, contents)
 
     // A sync is slow enough for something else to arrive meanwhile, and it's best not even moved.
     if folder.stat(name) != found { fail folder.error(name, :exists) }
     if not exchange(folder, hidden, name) {
       folder.rename(hidden, name, durable: false) catch e {
-        if not has_name_in(draft, folder, name) { fail e }
+        fail_unless_named(folder, name, draft.stat(), e.reason)
       }
 
       _ = @adopt(draft, contents)
@@ -198,7 +202,7 @@ fn SaveFile.replace(edit self, found: Stat, contents: [u8]) fails io.Error {
     }
 
     (previous, last_saved) = @adopt(draft, contents)
-    if has_name_in(previous, folder, hidden) and previous.read_all() == last_saved {
+    if is_file(folder.stat(hidden), previous.stat()) and previous.read_all() == last_saved {
       folder.remove(hidden, durable: false)
       return
     }
@@ -210,8 +214,10 @@ fn SaveFile.replace(edit self, found: Stat, contents: [u8]) fails io.Error {
   })
 }
 
-fn has_name_in(file: io.File, folder: io.Folder, name: Str) -> Bool fails io.Error {
-  folder.stat(name) is some(found) and found.is_same_file(file.stat())
+// A swap needs only the folder's permission, so it would replace a read-only file too. The file is
+// opened just to see whether that fails, and nothing is written through it.
+fn fail_if_read_only(folder: io.Folder, name: Str) fails io.Error {
+  _ = folder.open_to_write(name, create: false, durable: false)
 }
 
 // Swaps two names in one step, or returns false if the disk can't. `io.swap` would refuse, since
@@ -220,12 +226,7 @@ fn exchange(folder: io.Folder, hidden: Str, name: Str) -> Bool fails io.Error {
   incoming = folder.stat(hidden) else fail folder.error(hidden, :missing)
   (from, to) = (system.raw_name_bytes(hidden), system.raw_name_bytes(name))
   outcome = FileControl.swap_in(folder.handle, from, folder.handle, to)
-
-  // On a failing disk, a swap that reports an error may still have happened.
-  if outcome is :failed(reason) and folder.stat(name) != incoming {
-    fail folder.error(name, reason)
-  }
-
+  if outcome is :failed(reason) { fail_unless_named(folder, name, incoming, reason) }
   outcome is not :unsupported
 }
 
@@ -237,7 +238,7 @@ fn put_back(folder: io.Folder, hidden: Str, name: Str, draft: Stat) fails io.Err
     returning = folder.stat(hidden) else return
     is_swapped = exchange(folder, hidden, name) catch io.Error { reason: :missing, .. } { false }
     if not is_swapped { return folder.rename_new(hidden, name, durable: false) }
-    if folder.stat(hidden) is some(out) and out.is_same_file(last_placed) { return }
+    if is_file(folder.stat(hidden), last_placed) { return }
     last_placed = returning
   }
 }
