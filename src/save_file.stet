@@ -7,13 +7,13 @@
 //
 // A rename would destroy whatever had just arrived under that name. So a later save swaps its draft
 // with the file, and then looks at what came out. Anything but the game is swapped back.
-import crc
 import file_details
 import file_trees
 import io
 import system { FsError, Stat }
 import tasks
 import unix { FileControl }
+import ./draft_name
 
 pub type SaveFile {
   pub readonly name: Text,  // as the player gave it
@@ -243,22 +243,16 @@ fn put_back(folder: io.Folder, hidden: Str, name: Str, draft: Stat) fails io.Err
   }
 }
 
-// Writes a draft beside the file, and returns it with its name. A kill just after the swap could
-// leave somebody else's file under that name, so the name says which two files are the game's.
+// Writes a draft beside the file, and returns it with its hidden name.
 fn draft_to_swap(folder: io.Folder, name: Str, found: Stat, contents: [u8]) -> (io.File, Text)
     fails io.Error {
-  unfinished = "{draft_prefix(name)}{Random.below(Int.max_value()).hex(16)}"
+  unfinished = draft_name.unfinished(name)
   draft = folder.create_new(unfinished, replacing: name)
   fill(draft, contents)
-  hidden = "{unfinished}-{mark(found)}-{mark(draft.stat())}"
+  hidden = draft_name.ready(unfinished, found, draft.stat())
   folder.rename_new(unfinished, hidden, durable: false)
   (draft, hidden)
 }
-
-// The file's own name may be too long to add to.
-fn draft_prefix(name: Str) -> Text { ".puppy-{crc.crc64(0, name).hex(16)}-" }
-
-fn mark(file: Stat) -> Text { "{file.inode}.{file.size}" }
 
 // Removes what failed or killed saves have left. If it can't, the next save tries again.
 fn SaveFile.tidy(edit self) {
@@ -270,12 +264,10 @@ fn SaveFile.tidy(edit self) {
 
 fn remove_drafts(folder: io.Folder, name: Str) fails io.Error {
   entries = folder.list_names()
-  prefix = draft_prefix(name)
-  for entry in entries {
-    marks = (entry.strip_prefix(prefix) else continue).split('-').list()[1..]
-    if marks.is_empty() or (folder.stat(entry) is some(found) and marks.has(mark(found))) {
-      folder.remove(entry, durable: false)
-    }
+  for draft in draft_name.find_all(entries, name) {
+    is_ours = draft.marks.is_empty()
+      or (folder.stat(draft.name) is some(found) and draft.marks.has(draft_name.mark(found)))
+    if is_ours { folder.remove(draft.name, durable: false) }
   }
 
   // A draft from `Disk.draft` is removed by starting another.
