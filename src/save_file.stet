@@ -58,7 +58,7 @@ pub fn SaveFile.write(edit self, contents: [u8]) fails io.Error {
   if found is some(stat) { @recognize(stat) }
   if @may_have_drafts { @tidy() }
   if found is none {
-    _ = @adopt(publish(@path, contents), contents)
+    @adopt(publish(@path, contents), contents)
   } else if found is some(stat) and contents != @contents {
     @replace(stat, contents) catch e {
       @tidy()
@@ -72,10 +72,11 @@ pub fn SaveFile.write(edit self, contents: [u8]) fails io.Error {
   }
 }
 
-// Takes this as the game's file, and returns the one before it, with its contents.
-fn SaveFile.adopt(edit self, take file: io.File, take contents: List<u8>) -> (io.File, List<u8>) {
+// Takes this as the game's file, now that it has the name, and lets go of the one before it.
+fn SaveFile.adopt(edit self, take file: io.File, contents: [u8]) {
+  @held = file
+  @contents = contents
   @is_name_synced = false
-  (replace(edit @held, file), replace(edit @contents, contents))
 }
 
 // Fails unless what has the file's name is this game as it was last saved. An exact copy will do,
@@ -188,30 +189,56 @@ fn SaveFile.replace(edit self, found: Stat, contents: [u8]) fails io.Error {
 
   file_details.with_parent(copy @path, (folder, name) => {
     fail_if_read_only(folder, name)
-    (draft, hidden) = draft_to_swap(folder, name, found, contents)
+    draft = write_draft(folder, name, found, contents)
 
     // A sync is slow enough for something else to arrive meanwhile, and it's best not even moved.
     if folder.stat(name) != found { fail folder.error(name, :exists) }
-    if not exchange(folder, hidden, name) {
-      folder.rename(hidden, name, durable: false) catch e {
-        fail_unless_named(folder, name, draft.stat(), e.reason)
-      }
-
-      _ = @adopt(draft, contents)
-      return
+    if exchange(folder, draft.name, name) {
+      @finish_swap(folder, name, draft, contents)
+    } else {
+      rename_over(folder, name, draft)
+      @adopt(take draft.file, contents)
     }
-
-    (previous, last_saved) = @adopt(draft, contents)
-    if is_file(folder.stat(hidden), previous.stat()) and previous.read_all() == last_saved {
-      folder.remove(hidden, durable: false)
-      return
-    }
-
-    put_back(folder, hidden, name, @held.stat())
-    _ = @adopt(previous, last_saved)
-    folder.sync()
-    fail folder.error(name, :exists)
   })
+}
+
+// Adopts the draft that was just swapped in, unless the swap has to be undone.
+fn SaveFile.finish_swap(edit self, folder: io.Folder, name: Str, take draft: Draft, contents: [u8])
+    fails io.Error {
+  @is_name_synced = false
+  outcome = @remove_or_put_back(folder, name, draft) catch e {
+    @adopt(take draft.file, contents)  // It may still have the name, so it has to stay locked.
+    fail e
+  }
+
+  match outcome {
+    :removed => @adopt(take draft.file, contents)
+    :put_back => {
+      folder.sync()
+      fail folder.error(name, :exists)
+    }
+  }
+}
+
+type SwappedOut = removed | put_back
+
+// Deals with what the swap took out, which now has the draft's hidden name.
+fn SaveFile.remove_or_put_back(self, folder: io.Folder, name: Str, draft: Draft) -> SwappedOut
+    fails io.Error {
+  if is_file(folder.stat(draft.name), @held.stat()) and @held.read_all() == @contents {
+    folder.remove(draft.name, durable: false)
+    return :removed
+  }
+
+  put_back(folder, draft.name, name, draft.file.stat())
+  :put_back
+}
+
+// For a disk that can't swap. This destroys anything that has arrived since the last look.
+fn rename_over(folder: io.Folder, name: Str, draft: Draft) fails io.Error {
+  folder.rename(draft.name, name, durable: false) catch e {
+    fail_unless_named(folder, name, draft.file.stat(), e.reason)
+  }
 }
 
 // A swap needs only the folder's permission, so it would replace a read-only file too. The file is
@@ -243,15 +270,17 @@ fn put_back(folder: io.Folder, hidden: Str, name: Str, draft: Stat) fails io.Err
   }
 }
 
-// Writes a draft beside the file, and returns it with its hidden name.
-fn draft_to_swap(folder: io.Folder, name: Str, found: Stat, contents: [u8]) -> (io.File, Text)
-    fails io.Error {
+// A new version of the game, which is locked and on the disk, and the hidden name that it was
+// given.
+type Draft { file: io.File, name: Text }
+
+fn write_draft(folder: io.Folder, name: Str, found: Stat, contents: [u8]) -> Draft fails io.Error {
   unfinished = draft_name.unfinished(name)
-  draft = folder.create_new(unfinished, replacing: name)
-  fill(draft, contents)
-  hidden = draft_name.ready(unfinished, found, draft.stat())
-  folder.rename_new(unfinished, hidden, durable: false)
-  (draft, hidden)
+  file = folder.create_new(unfinished, replacing: name)
+  fill(file, contents)
+  ready = draft_name.ready(unfinished, found, file.stat())
+  folder.rename_new(unfinished, ready, durable: false)
+  Draft { file, name: ready }
 }
 
 // Removes what failed or killed saves have left. If it can't, the next save tries again.

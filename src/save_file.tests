@@ -157,7 +157,7 @@ test "whichever call of a save fails, even a look, the next save works and leave
 // hidden name that this file then has.
 fn swap_out_milk(folder: io.Folder) -> Text {
   file = SaveFile.create("p", "game one")
-  (_, hidden) = draft_to_swap(folder, "p", file.held.stat(), "game two")
+  hidden = copy write_draft(folder, "p", file.held.stat(), "game two").name
   io.save("p", "milk tea")
   expect exchange(folder, hidden, "p")
   hidden
@@ -188,7 +188,7 @@ test "a file that was swapped out isn't lost, whatever has happened to its name 
 test "whichever step of a save is killed, the next save removes its draft and no other file's" {
   folder = io.Folder.open_to_edit(".")
   other = SaveFile.create("q", "game")
-  (_, others_draft) = draft_to_swap(folder, "q", other.held.stat(), "game")
+  others_draft = copy write_draft(folder, "q", other.held.stat(), "game").name
   var killed = SaveFile.create("p", "game one")
   Fs.failing_changes = List.filled(1, each(0..8)) + List.filled(20, 0)
   killed.write("game two") catch _ {}
