@@ -1,10 +1,7 @@
-fn saved_game() -> List<u8> {
-  var game = Game(3)
-  for line in ["Pip", "go kitchen", "lure sit zib", "t", "home", "go lounge", "zib"] {
-    _ = game.play(line)
-  }
+import ./player { after }
 
-  encode(game)
+fn saved_game() -> List<u8> {
+  encode(after(["go kitchen", "lure sit zib", "t", "home", "go lounge", "zib"], seed: 3))
 }
 
 test "a game that's cut short anywhere, or has more after it, is refused" {
