@@ -2,6 +2,7 @@ import random
 import ./mind { Memory, Mind }
 import ./model { Deed, Word }
 import ./outing { Signal, turns_per_outing }
+import ./player { action_in, after, type_in }
 import ./world { Place, Scene }
 
 fn seen(scene: Scene, action: Action, was_treated: Bool = false) -> Event {
@@ -176,4 +177,45 @@ test "each page tells what happened on its own outing, and reads the same later"
 
   for week in 1..=12 { expect diary.pages("Pip", week) == by_week[week] }
   expect diary.pages("Pip", none) == by_week.flat_map(pages => copy pages)
+}
+
+test "the diary counts what the player saw" (seed: u16) {
+  var game = after(["go kitchen"], seed), counts = Map<(Bool, Action), Int>()
+  for _ in 0..8 {
+    told = type_in(edit game, ["say zib"])
+    counts.increment((told.contains("too distracted to hear"), action_in(told)))
+  }
+
+  entry = type_in(edit game, ["home", "diary 1"])
+  for was_missed in [false, true] {
+    opening = if was_missed {
+      "Too distracted to hear \"zib\", Pip"
+    } else {
+      "For \"zib\" alone, Pip"
+    }
+
+    response = entry.cut_text(opening).1 else ""
+    for action in Action.all {
+      phrase = match counts.get((was_missed, action)) else 0 {
+        0 => ""
+        1 => "once"
+        2 => "twice"
+        count => "{count} times"
+      }
+
+      expect response.cut('.').0.contains("{action.did} {phrase}")
+        == counts.has((was_missed, action))
+    }
+  }
+
+  expect type_in(edit game, ["diary 2"]).starts_with("The page is blank.")
+}
+
+test "the diary doesn't put a trick down to a word that the puppy didn't hear" {
+  var game = after(["go lounge", "lure sit", "t", "wait", "t"], seed: 418)
+  expect type_in(edit game, ["say zib"]).contains("Pip, too distracted to hear, sits")
+  entry = type_in(edit game, ["t", "home"])
+  expect type_in(edit game, ["rest"]).contains("\"zib\" means nothing to Pip yet.")
+  expect not entry.contains("A first!")
+  expect entry.contains("Too distracted to hear \"zib\", Pip sat once.")
 }
