@@ -1,9 +1,10 @@
 import random
-import ./mind { Memory, Mind }
+import ./mind { Mind }
 import ./model { Deed, Word }
 import ./outing { Signal, turns_per_outing }
 import ./player { action_in, after, type_in }
-import ./world { Place, Scene }
+import ./teaching { sits_for }
+import ./world { Cue, Place, Scene }
 
 fn seen(scene: Scene, action: Action, was_treated: Bool = false) -> Event {
   Event { scene, noticed: scene, action, was_treated }
@@ -42,11 +43,8 @@ test "the day's mood follows its mischief" {
 }
 
 test "a feat is a first on one page only, however often the diary is read" {
-  var mind = Mind(), rng = random.new(1), diary = Diary(), firsts_by_page = List<Int>()
-  for _ in 0..2000 {
-    mind.remember(Memory { noticed: Set.of([:you]), action: :sit })
-    mind.reward()
-  }
+  var mind = sits_for(Set.of([Cue.you]))
+  var rng = random.new(1), diary = Diary(), firsts_by_page = List<Int>()
 
   // The first outing has no treat, and the fourth is after one with another word.
   for week, (word, is_paid) in [("zib", false), ("zib", true), ("plop", true), ("zib", true)] {

@@ -1,13 +1,12 @@
 import random
-import ./mind { Memory }
 import ./outing
+import ./teaching { pay_for }
 import ./world { Scene }
 
 test "a forecast gives the strongest reason first" {
   var mind = Mind()
   noticed = Scene { place: :kitchen, word: "zib" }.cues()
-  mind.remember(Memory { noticed, action: :sit })
-  mind.reward()
+  pay_for(edit mind, :sit, noticed)
 
   sit = forecast(mind, noticed, :sit)
   expect sit.reasons.map(reason => reason.strength) == [300, 100, 100, 50]
@@ -16,10 +15,7 @@ test "a forecast gives the strongest reason first" {
 
 test "the puppy does things as often as forecast" (history: List<(Action, Scene)>, scene: Scene) {
   var mind = Mind(), rng = random.new(1), counts = Map<Action, Int>()
-  for (action, setting) in history {
-    mind.remember(Memory { noticed: setting.cues(), action })
-    mind.reward()
-  }
+  for (action, setting) in history { pay_for(edit mind, action, setting.cues()) }
 
   // A grown puppy notices all of this, since the only detail is the pouch.
   plain = Scene { ..scene, details: [:pouch] }

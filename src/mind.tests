@@ -1,4 +1,5 @@
 import ./model { Lessons, Setting, strengths_in, taught }
+import ./teaching { act, pay_for }
 
 fn favorite(mind: Mind, scene: Scene) -> Action? {
   Action.all.max_by(action => mind.urge(scene.cues(), action))
@@ -28,17 +29,16 @@ test "the draws are shared out in the order of the actions" {
   expect Mind().choose(noticed, 15_999_999) == :snatch
 }
 
-fn Mind.did(edit self, action: Action, scene: Scene) {
-  @remember(Memory { noticed: scene.cues(), action })
-}
-
 fn Mind.percent(self, action: Action, scene: Scene) -> Int {
   100 * @tickets(scene.cues(), action) / @raffle(scene.cues()).sum()
 }
 
 test "a treat reaches back three actions, and the latest gets the most" {
   var mind = Mind()
-  for action in [Action.chase, :bark, :jump, :sit] { mind.did(action, Scene { place: :kitchen }) }
+  for action in [Action.chase, :bark, :jump, :sit] {
+    act(edit mind, action, Scene { place: :kitchen }.cues())
+  }
+
   mind.reward()
   expect [Action.chase, :bark, :jump, :sit].map(action => mind.strength(Link { cue: :you, action }))
     == [0, 10, 20, 50]
@@ -46,8 +46,8 @@ test "a treat reaches back three actions, and the latest gets the most" {
 
 test "each action is tied to what was noticed at the time" {
   var mind = Mind()
-  mind.did(:bark, Scene { place: :garden, details: [:hat] })
-  mind.did(:sit, Scene { place: :garden, word: "zib" })
+  act(edit mind, :bark, Scene { place: :garden, details: [:hat] }.cues())
+  act(edit mind, :sit, Scene { place: :garden, word: "zib" }.cues())
   mind.reward()
   expect mind.strength(Link { cue: :detail(:hat), action: :bark }) == 40
   expect mind.strength(Link { cue: :detail(:hat), action: :sit }) == 0
@@ -57,19 +57,14 @@ test "each action is tied to what was noticed at the time" {
 
 test "paying for something else wears an instinct down" {
   var mind = Mind()
-  mind.did(:come, Scene { place: :garden, sight: :squirrel })
-  mind.reward()
+  pay_for(edit mind, :come, Scene { place: :garden, sight: :squirrel }.cues())
   expect mind.strength(Link { cue: :sight(:squirrel), action: :chase }) == 833
   expect mind.strength(Link { cue: :sight(:jogger), action: :chase }) == 700
 }
 
 test "sitting that pays only in the kitchen stays there" {
   var mind = Mind()
-  for _ in 0..10 {
-    mind.did(:sit, Scene { place: :kitchen, word: "zib" })
-    mind.reward()
-  }
-
+  pay_for(edit mind, :sit, Scene { place: :kitchen, word: "zib" }.cues(), times: 10)
   expect mind.percent(:sit, Scene { place: :kitchen, word: "zib" }) >= 95
   expect mind.percent(:sit, Scene { place: :park, word: "zib" }) < 65
 }
@@ -81,14 +76,13 @@ test "a treat never makes the rewarded action less likely" (
 ) {
   var mind = Mind()
   for (earlier, setting, was_paid) in history {
-    mind.did(earlier, setting)
+    act(edit mind, earlier, setting.cues())
     if was_paid { mind.reward() }
   }
 
   mind.forget_recent()
   before = mind.percent(action, scene)
-  mind.did(action, scene)
-  mind.reward()
+  pay_for(edit mind, action, scene.cues())
   expect mind.percent(action, scene) >= before
 }
 
@@ -102,7 +96,7 @@ test "it learns and wants just what the plain model does" (lessons: Lessons, set
 test "the surer it gets, the less a treat teaches, but each one teaches something" {
   var mind = Mind(), surprises = List<Int>()
   for _ in 0..10 {
-    mind.did(:sit, Scene { place: :kitchen, word: "zib" })
+    act(edit mind, :sit, Scene { place: :kitchen, word: "zib" }.cues())
     surprises.push(mind.surprise())
     mind.reward()
   }

@@ -1,4 +1,5 @@
 import random
+import ./teaching { sits_for }
 import ./world { Cue }
 
 test "the distraction that the player saw coming is the one that the puppy meets" (
@@ -29,21 +30,10 @@ test "a word that the puppy didn't hear isn't learned" {
   expect 25 < missed < 65
 }
 
-// This puppy is all but certain to sit if it notices the cue, and nothing else makes it want to.
-fn sits_for(cue: Cue) -> Mind {
-  var mind = Mind()
-  for _ in 0..2000 {
-    mind.remember(Memory { noticed: Set.of([cue]), action: :sit })
-    mind.reward()
-  }
-
-  mind
-}
-
 test "a word that it didn't hear, or a hat that it didn't see, has no say in its choice" {
   cue = each(Cue.word("zib"), Cue.detail(:hat))
   scene = Scene { place: :garden, sight: :squirrel, details: [:hat], word: "zib" }
-  var mind = sits_for(cue), rng = random.new(1), missed = 0
+  var mind = sits_for(Set.of([cue])), rng = random.new(1), missed = 0
   for _ in 0..50 {
     event = respond(scene, 1, edit mind, edit rng)
     was_noticed = event.noticed.cues().has(cue)

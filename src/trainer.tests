@@ -1,18 +1,13 @@
 import random
-import ./mind { Memory }
 import ./model { Deed, Earlier, Lesson, Lessons, Model, Setting, Word, saliences, taught }
+import ./teaching { act, pay_for }
 import ./world { Cue }
 
 // This puppy barked, then sat for "zib" in the kitchen, and got one treat.
 fn pupil() -> Mind {
   var mind = Mind()
-  mind.remember(Memory {
-    noticed: Scene { place: :kitchen, details: [:hat] }.cues(),
-    action: :bark,
-  })
-
-  mind.remember(Memory { noticed: Scene { place: :kitchen, word: "zib" }.cues(), action: :sit })
-  mind.reward()
+  act(edit mind, :bark, Scene { place: :kitchen, details: [:hat] }.cues())
+  pay_for(edit mind, :sit, Scene { place: :kitchen, word: "zib" }.cues())
   mind
 }
 
@@ -67,8 +62,7 @@ test "the short list ends by counting a lone faint belief" {
 
 test "a bad habit is ranked by what was taught, and not by what was inborn" {
   var mind = Mind()
-  mind.remember(Memory { noticed: Scene { place: :street, sight: :dog }.cues(), action: :bark })
-  mind.reward()
+  pay_for(edit mind, :bark, Scene { place: :street, sight: :dog }.cues())
   expect side_effects(insight.beliefs(mind)).1.map(belief => belief_line(belief)) == [
     "  being on the street -> bark (40)",
     "  another dog -> bark (820), from 800 at birth",
@@ -76,18 +70,17 @@ test "a bad habit is ranked by what was taught, and not by what was inborn" {
   ]
 }
 
-fn Mind.pay_for(edit self, action: Action, scene: Scene) {
-  @remember(Memory { noticed: scene.cues(), action })
-  @reward()
-}
-
 // Every treat here is a full surprise, so it adds 100 to the word anywhere and 300 in its place.
 test "a word that was taught in two places, for two actions, is reported by its strongest ties" {
   var mind = Mind()
-  mind.pay_for(:down, Scene { place: :garden, word: "zib" })
-  mind.pay_for(:come, Scene { place: :garden, word: "zib" })
-  mind.pay_for(:sit, Scene { place: :kitchen, word: "zib", sight: :squirrel })
-  mind.pay_for(:sit, Scene { place: :kitchen, word: "zib", sight: :squirrel })
+  pay_for(edit mind, :down, Scene { place: :garden, word: "zib" }.cues())
+  pay_for(edit mind, :come, Scene { place: :garden, word: "zib" }.cues())
+  pay_for(
+    edit mind,
+    :sit,
+    Scene { place: :kitchen, word: "zib", sight: :squirrel }.cues(),
+    times: 2,
+  )
   expect report("Pip", mind, ["zib"])[2..6] == [
     "  \"zib\" means sit (200), come (69) and 1 other thing.",
     "    Said in the kitchen, it also means sit (600).",
@@ -96,25 +89,19 @@ test "a word that was taught in two places, for two actions, is reported by its 
   ]
 }
 
-// Wears down each link from these cues by a sixth, that many times, apart from those to snatching.
-fn Mind.wear_down(edit self, cues: [Cue], times: Int) {
-  for _ in 0..times {
-    @remember(Memory { noticed: Set.of(cues), action: :snatch })
-    @reward()
-  }
-}
-
 // Teaches a link from each cue by the least that a treat can, as the third action back.
 fn Mind.hint_at(edit self, action: Action, cues: [Cue]) {
-  @remember(Memory { noticed: Set.of(cues), action })
-  for _ in 0..2 { @remember(Memory { noticed: Set(), action }) }
-  @reward()
+  act(edit self, action, Set.of(cues))
+  act(edit self, action, Set())
+  pay_for(edit self, action, Set())
 }
 
 test "an instinct that has worn faint is left out, and so is a list that has nothing else" {
   var mind = Mind()
   lures = [Action.sit, :down, :come, :heel].map(trick => Cue.lure(trick))
-  mind.wear_down(lures + [:sight(:squirrel), :sight(:dog)], 21)
+
+  // Each treat for snatching wears down the other links from these cues by a sixth.
+  pay_for(edit mind, :snatch, Set.of(lures + [:sight(:squirrel), :sight(:dog)]), times: 21)
   expect Action.all.count(
     trick => 0 < mind.strength(Link { cue: :lure(trick), action: trick }) < 25
   ) == 4
@@ -160,10 +147,8 @@ test "she doesn't say that an action pays in a place on the strength of a faint 
 
 test "she says that her odds for a word leave out the day's belonging" {
   var mind = Mind()
-  mind.pay_for(:sit, Scene { place: :kitchen, word: "zib" })
-  for _ in 0..3 {
-    mind.pay_for(:down, Scene { place: :lounge, details: [:hat] })
-  }
+  pay_for(edit mind, :sit, Scene { place: :kitchen, word: "zib" }.cues())
+  pay_for(edit mind, :down, Scene { place: :lounge, details: [:hat] }.cues(), times: 3)
 
   with_hat = Scene { place: :kitchen, word: "zib", details: [:hat] }
   expect insight.forecast(mind, with_hat.cues(), :sit).percent == 69
@@ -442,7 +427,7 @@ test "a prediction gives the plain model's odds and reasons, with the likeliest 
 
 test "a mistake on the walk is put down to the word that caused it" {
   var mind = Mind(), rng = random.new(1), walk = Walk()
-  for _ in 0..200 { mind.pay_for(:down, Scene { place: :kitchen, word: "zib" }) }
+  pay_for(edit mind, :down, Scene { place: :kitchen, word: "zib" }.cues(), times: 200)
   _ = walk.step("zib", edit mind, edit rng)
 
   // The treats brought 10 + 6 + 3 points of surprise, and then 1 each, which makes 216.

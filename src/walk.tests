@@ -1,13 +1,9 @@
 import random
-import ./mind { Memory }
+import ./teaching { sits_for }
 
 test "a puppy that always sits gets just the two stages that call for it" {
-  var mind = Mind(), rng = random.new(1), walk = Walk()
-  for _ in 0..2000 {
-    mind.remember(Memory { noticed: Scene { place: :park, word: "zib" }.cues(), action: :sit })
-    mind.reward()
-  }
-
+  var mind = sits_for(Scene { place: :park, word: "zib" }.cues())
+  var rng = random.new(1), walk = Walk()
   while walk.next_stage() is not none { _ = walk.step("zib", edit mind, edit rng) }
   expect walk.mistakes().map(mistake => mistake.0)
     == [:path, :picnic, :bridge, :oak, :crossing, :pond]
