@@ -31,30 +31,6 @@ test "a word is the same however it's typed" {
 
 expect command("say “zib”") == command("say zib")
 
-test "no language's quotes count, wherever a word can be typed" {
-  (open, close) = each(
-    ("\"", "\""),
-    ("'", "'"),
-    ("“", "”"),
-    ("‘", "’"),
-    ("„", "“"),
-    ("‚", "‘"),
-    ("\u{201f}", "”"),
-    ("\u{201b}", "’"),
-    ("«", "»"),
-    ("‹", "›"),
-    ("「", "」"),
-    ("『", "』"),
-    ("\u{ff02}", "\u{ff02}"),
-    ("\u{ff07}", "\u{ff07}"),
-  )
-  start = each("", "say ", "lure sit ", "ask ", "ask say ")
-  ending = each("", "!", "...", "…")
-  expect command("{start}{open}Zib{ending}{close}") == command("{start}zib")
-  expect command("say {open}don’t{close}") == :signal(Signal { word: "don’t" })
-  expect command("say {open}{close}") fails Refusal { .. }
-}
-
 test "a word that's also a command needs say" {
   expect command("home") == :home
   expect command("say home") == :signal(Signal { word: "home" })
@@ -136,14 +112,16 @@ const ways_to_type_a_word: List<Text> = ["", "say ", "lure sit ", "ask ", "ask s
 test "no punctuation counts at a word's ends, in any script, but it does inside" {
   start = each(ways_to_type_a_word)
   marks = chars_with("P")
-  expect marks.has('¡') and marks.has('。') and marks.has('_') and not marks.has('+')
+  expect "¡。_!.…\"'“”‘’„‚\u{201f}‛«»‹›「」『』\u{ff02}＇".chars.all(c => marks.has(c))
+    and not marks.has('+')
   for mark in marks {
-    for typed in ["{mark}Zib", "zib{mark}", "{mark}({mark}zib!{mark}"] {
+    for typed in ["{mark}Zib", "zib{mark}", "{mark}({mark}zib!{mark}", "„{mark}Zib...…{mark}»"] {
       expect command("{start}{typed}") == command("{start}zib")
     }
 
+    expect command("say {mark}z{mark}ib{mark}") == :signal(Signal { word: "z{mark}ib" })
     expect command("say z{mark}ib") != command("say zib")
-    expect command("say {mark}{mark}") fails Refusal { .. }
+    for typed in ["{mark}{mark}", "“{mark}"] { expect command("say {typed}") fails Refusal { .. } }
   }
 }
 

@@ -336,20 +336,20 @@ test "whatever is typed, a game that's loaded before each line replies as one th
   }
 }
 
-table Spelling | typed: Str {
-  plain        | "bırak"
-  capitals     | "BIRAK"
-  punctuated   | "(bırak)"
-  command      | "home"
-  refused      | ":)"
+table TypedWord | typed: Str {
+  plain         | "bırak"
+  capitals      | "BIRAK"
+  punctuated    | "(bırak)"
+  command       | "home"
+  refused       | ":)"
 }
 
 test "whatever is typed, a word is called new just when it's added to your words" (
   seed: u16,
-  moves: List<(Move, Spelling)>,
+  moves: List<(Move, TypedWord)>,
 ) {
   var game = after([], seed)
-  for line in moves.flat_map(((move, spelling)) => move.lines(spelling.typed)) {
+  for line in moves.flat_map(((move, word)) => move.lines(word.typed)) {
     known = game.words.size
     news = game.play(line).paragraphs.filter(paragraph => paragraph.contains("is a new word"))
     expect news == game.words[known..].map(word => "(\"{word}\" is a new word to Pip.)")

@@ -29,12 +29,13 @@ test "a name that can't be a file's is refused, and no folder is made" {
   expect io.list_names(".").is_empty()
 }
 
-type Intrusion = edited | replaced | linked
+// What happens to the file between two saves.
+type Tampering = edited | replaced | linked
 
 test "a later save leaves alone whatever has taken the file's place" {
   var file = SaveFile.create("p", "game")
   other = each("milk", "milk and eggs", "")
-  match each(Intrusion.all) {
+  match each(Tampering.all) {
     :edited => file_changes.create("p").add(other)
     :replaced => io.save("p", other)
     :linked => {
