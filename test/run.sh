@@ -1,10 +1,7 @@
 #!/bin/sh
 # Plays the built program, $PROGRAM, through a pipe. It runs in an empty folder.
 set -eu
-
-expect_text() {
-  grep -qF -- "$1" out || { echo "expected '$1', but got: $(cat out)"; exit 1; }
-}
+. "$(dirname "$0")/helpers.sh"
 
 printf 'Pip\ngo kitchen\nlure sit zib\ntreat\nquit\n' | "$PROGRAM" --seed 1 > out
 expect_text 'You say "zib", and show the way with a treat. Pip'
@@ -13,16 +10,10 @@ expect_text 'Fresh in its mind'
 "$PROGRAM" --help > out
 expect_text usage
 
-# The longest game: every turn is taken, each with a new word of 2,000 letters, and every treat is given.
-long=$(printf '%2000s' '' | tr ' ' z)
+# The longest game has words of 2,000 letters.
 {
   echo Pip
-  for outing in $(seq 24); do
-    echo 'go kitchen'
-    for turn in $(seq 8); do printf 'say %s\ntreat\n' "$long$outing-$turn"; done
-    echo home
-  done
-  for stage in $(seq 8); do echo wait; done
+  longest_game 2000
   printf 'trainer\nbeliefs\nbeliefs all\nask kitchen\ndiary\n'
 } > in
 "$PROGRAM" --seed 1 < in > out

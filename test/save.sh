@@ -1,10 +1,7 @@
 #!/bin/sh
 # Saves and loads with the built program, $PROGRAM, on a real disk. It runs in an empty folder.
 set -eu
-
-expect_text() {
-  grep -qF -- "$1" out || { echo "expected '$1', but got: $(cat out)"; exit 1; }
-}
+. "$(dirname "$0")/helpers.sh"
 
 expect_refused() {
   status=0
@@ -73,15 +70,9 @@ expect_text "This game isn't saved."
 test -p typing
 
 # The longest game, with a new word in every turn, is saved after each line and comes back.
-long=$(printf '%200s' '' | tr ' ' z)
 {
   printf 'Pip\nsave longest\n'
-  for outing in $(seq 24); do
-    echo 'go kitchen'
-    for turn in $(seq 8); do printf 'say %s\ntreat\n' "$long$outing-$turn"; done
-    echo home
-  done
-  for stage in $(seq 8); do echo wait; done
+  longest_game 200
 } > in
 "$PROGRAM" --seed 1 < in > out
 echo diary | "$PROGRAM" --load longest > out
