@@ -433,3 +433,15 @@ test "the walk is told, scored and explained as it went, by the puppy that was t
   expect type_in(edit game, ["diary"]).contains("Diary, the big walk\n  Pip {story.listed(deeds)}.")
   expect not type_in(edit game, ["diary 12"]).contains("the big walk")
 }
+
+test "after a walk with no mistake, the trainer has nothing to explain" {
+  var game = after([], seed: 5), ending = List<Text>()
+  game.train(:careful)
+  for stage in Stage.all {
+    ending = game.play("say {word_for(stage.wanted)}").paragraphs
+  }
+
+  expect walk_of(game).score() == 8
+  expect ending.last_items(2)
+    == ["", "The trainer has been following behind. For once, she has nothing to explain."]
+}

@@ -120,6 +120,18 @@ test "a game comes back with the trainer, on the walk and after it" with scenari
   })
 }
 
+test "my words are listed in the order that they were new, on the walk and after loading"
+    with scenarios {
+  with_tool(() => {
+    lesson = "say zib / say Plop / say c# / say c / say c+"
+    left = play("--seed 3", "Pip / go kitchen / {lesson} / home / {"rest / ".repeat(12)}save a")
+    expect left.lines().filter(line => line.contains("new word")).map(line => copy line)
+      == ["zib", "plop", "c", "c+"].map(word => "(\"{word}\" is a new word to Pip.)")
+    expect left.replace("\n", " ").contains("Your words: zib, plop, c and c+.  [1 of 8]")
+    expect play("--load a", "").contains(`Your words: "zib", "plop", "c" and "c+".`)
+  })
+}
+
 test "the reminder says which words need say" with scenarios {
   with_tool(() => {
     lesson = "lure sit wait / treat / say home / say zib / wait"
@@ -168,6 +180,16 @@ test "an earlier game's words stay apart, and the same lines say them" with scen
       `  "fuss" means nothing to Pip yet.`,
     ]
     expect not told.any(line => line.contains("new"))
+  })
+}
+
+test "a spelling that fits two of an earlier game's words says the closer one" with scenarios {
+  with_tool(() => {
+    write_file("o", save_with_earlier_words)
+    told = play("--load o", "say (ven) / say ¡VEN / say ¿ven?")
+    expect told.lines().filter(line => line.starts_with("You say")).map(line => line.cut('.').0)
+      == [`You say "ven"`, `You say "¡ven"`, `You say "ven"`]
+    expect not told.contains("new word")
   })
 }
 

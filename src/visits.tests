@@ -66,6 +66,33 @@ test "the question that the trainer suggests is about your word, even if it name
   )
 }
 
+test "a word that isn't yours can be asked about only after say" {
+  var game = after(["rest"])
+  expect type_in(edit game, ["ask Plop!"]).starts_with(`The trainer doesn't follow "plop".`)
+  lines = game.play("ask say Plop! kitchen").paragraphs
+  expect lines[0].ends_with(`"plop" anywhere and "plop" in the kitchen.`)
+  expect lines[1] == "  sniff: 50%, from an urge of 200 = being in the kitchen 100 + whim 100"
+  expect lines[2..].size == 8 and lines[2..].all(line => line.contains(": 6%, "))
+}
+
+test "each visit has its own piece of advice" {
+  var game = after([]), advice = List<Text>()
+  for _ in 0..11 {
+    advice.append(game.play("rest").paragraphs.filter(line => line.starts_with("\"")))
+  }
+
+  starts = [
+    "A lure gets things started",
+    "Mix your tricks",
+    "A word that's learned in one place",
+    "Pay for something else",
+    "A treat that's expected",
+    "There'll be no pouch",
+  ]
+  expect advice.size == starts.size
+  for at, start in starts { expect advice[at].starts_with("\"{start}") }
+}
+
 // --- Faint beliefs ---
 
 test "beliefs counts the faint ones, and beliefs all lists them" {

@@ -70,6 +70,31 @@ test "the first turn with a word says that it's new" {
   expect game.reported_words().size == words
 }
 
+test "a word that's missed is still new, and can then be typed alone" {
+  var game = after(["go lounge"], seed: 16)
+  expect game.play("say zib").paragraphs == [
+    `You say "zib". Pip, too distracted to hear, jumps all over a total stranger.`,
+    `("zib" is a new word to Pip.)`,
+  ]
+  expect game.play("zib").paragraphs == [`You say "zib". Pip sits, tail sweeping.`]
+  expect game.play("diary").paragraphs == ["The page is blank."]
+}
+
+test "a word that's first said on the walk doesn't become yours" {
+  var game = after(["rest"; 12])
+  for (line, start, stages_played) in [
+    ("say Fuß", `You say "fuß".`, 1),
+    ("FUSS", "That isn't a command.", 1),
+    ("say FUSS", `You say "fuss".`, 2),
+    ("say wait", `You say "wait".`, 3),
+    ("wait", "You watch.", 4),
+  ] {
+    told = type_in(edit game, [line])
+    expect told.starts_with(start) and not told.contains("is a new word")
+    expect walk_of(game).events.size == stages_played
+  }
+}
+
 // --- Words that are also commands or places ---
 
 test "choosing a command as a word brings one warning" {

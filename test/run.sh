@@ -27,3 +27,17 @@ status=0
 "$PROGRAM" < . > out 2>&1 || status=$?
 test "$status" = 1
 expect_text 'puppy: '
+
+# Output that can't be written ends the game.
+status=0
+echo Pip | "$PROGRAM" > /dev/full 2> errors || status=$?
+test "$status" = 101
+
+# A pipe whose reader has gone ends it quietly.
+{
+  echo Pip
+  for _ in $(seq 5000); do echo help; done
+} > in
+{ "$PROGRAM" < in 2> errors || echo $? > status; } | head -1 > out
+test "$(cat status)" = 141
+test ! -s errors
