@@ -1,12 +1,13 @@
 // The game from start to finish. It takes a line and answers with paragraphs, and uses no ports.
+// story.stet puts what happens into words, while a refusal is worded here, beside its rule.
 import bytes { Bytes }
 import random { Rng }
-import ./calendar { Calendar, Week, last_week, treats_per_week }
+import ./calendar { Calendar, Week, last_week }
 import ./commands { Command, Refusal, Request, refusal }
 import ./diary { Diary }
 import ./help
 import ./mind { Link, Mind }
-import ./outing { Outing, Signal, turns_per_outing }
+import ./outing { Outing, Signal }
 import ./story
 import ./trainer
 import ./walk { Walk }
@@ -146,73 +147,27 @@ fn Game.obey(edit self, command: Command) -> List<Text> {
 // Says where things stand, and what the player can do next.
 pub fn Game.prompt(self) -> List<Text> {
   match @phase {
-    :naming => ["What's the puppy's name? (Press Enter for {@name}.)"]
-    :home => @home_prompt()
-    :out(outing) => [@outing_prompt(outing)]
-    :walking(walk) => [
-      "",
-      (walk.next_stage() else panic("a walk that's over is finished")).prompt(@name),
-    ]
-    :finished(_) => [
-      "",
-      "[The end] You can still type trainer, beliefs, ask or diary, and then quit.",
-    ]
+    :naming => story.name_prompt(@name)
+    :home => story.home_prompt(@calendar, @treats_left())
+    :out(outing) => story.outing_prompt(@name, outing, @treats_left())
+    :walking(walk) => story.walk_prompt(@name, walk)
+    :finished(_) => story.end_prompt()
   }
-}
-
-fn Game.home_prompt(self) -> List<Text> {
-  outings = @calendar.outings_left.with_noun("outing", "outings")
-  places = Place.all.filter(place => @calendar.is_open(place)).map(place => place.name)
-  [
-    "",
-    "[Week {@calendar.week} of {last_week}, {outings} left, {@treats_label()}] Where will you go: {places.join(", ")}?",
-  ]
-}
-
-fn Game.treats_label(self) -> Text { @treats_left().with_noun("treat", "treats") }
-
-fn Game.outing_prompt(self, outing: Outing) -> Text {
-  if outing.is_over() {
-    return "[{@treats_label()}] {@name} is worn out. Press Enter to call it a day."
-  }
-
-  ahead = if outing.coming is some(sight) {
-    "You spot {sight.label} before {@name} does."
-  } else {
-    "All is quiet."
-  }
-
-  "[Turn {outing.turns_taken + 1} of {turns_per_outing}, {@treats_label()}] {ahead}"
 }
 
 // For a player who has come back. It has only what they've been shown already.
 pub fn Game.reminder(self) -> List<Text> {
-  words = if @words.is_empty() { "none" } else { story.listed(@words.map(word => "\"{word}\"")) }
-  var lines: List<Text> = [
-    "{@name} is overjoyed to see you. It's week {@calendar.week} of {last_week}.",
-    "Your words: {words}.",
-  ]
-  lines.append(notes_on_say(@words))
-  treats: Text =
-    "The treats are in {if @has_pouch { "the pouch on your belt" } else { "your pocket" }}."
-  match @phase {
-    :naming | :home => lines.push(treats)
-    :out(outing) => lines.extend([
-      treats,
-      "You're {outing.place.within}, and you have {outing.quirk.label} today.",
+  situation: List<Text> = match @phase {
+    :naming | :home => [story.where_treats_are(@has_pouch)]
+    :out(outing) => [
+      story.where_treats_are(@has_pouch),
+      story.where_you_are(outing),
       story.fresh_in_mind(@mind.recent.map(memory => memory.action)),
-    ])
-    :walking(walk) | :finished(walk) => lines.push(walk.progress())
+    ]
+    :walking(walk) | :finished(walk) => [walk.progress()]
   }
 
-  lines
-}
-
-// A line for each of these words that can't be typed alone.
-fn notes_on_say(words: [Text]) -> List<Text> {
-  words
-    .filter(word => commands.needs_say(word))
-    .map(word => "(\"{word}\" is also a command, so always type it as: say {word})")
+  story.welcome_back(@name, @calendar.week, @words) + situation
 }
 
 fn Game.meet(edit self, name: Text?) -> List<Text> {
@@ -277,8 +232,7 @@ fn Game.take_turn(edit self, signal: Signal) -> List<Text> {
   var reply: List<Text> = [story.event(@name, event, outing.turns_taken)]
   if signal.word is some(word) and not @words.has(word) {
     @words.push(word)
-    reply.push("(\"{word}\" is a new word to {@name}.)")
-    reply.append(notes_on_say([word]))
+    reply.append(story.new_word(@name, word))
   }
 
   reply
@@ -312,17 +266,13 @@ fn Game.carry_treats(edit self, has_pouch: Bool) -> List<Text> {
   if @phase is :walking(_) | :finished(_) { fail refusal("The twelve weeks are over.") }
 
   @has_pouch = has_pouch
-  if has_pouch {
-    return ["The treats are in the pouch on your belt: quick to reach, and easy to see."]
-  }
-
-  ["The treats are in your pocket: out of sight, but sometimes slow to find."]
+  [story.treats_moved(has_pouch)]
 }
 
 fn Game.go_home(edit self) -> List<Text> {
   :out(outing) = @phase else fail refusal("You aren't on an outing.")
 
-  var reply: List<Text> = ["{@name} falls asleep on your foot."]
+  var reply: List<Text> = [story.home_again(@name)]
   reply.append(@diary.record(@name, outing))
   @mind.forget_recent()
   @phase = :home
@@ -333,7 +283,7 @@ fn Game.go_home(edit self) -> List<Text> {
 fn Game.rest(edit self) -> List<Text> {
   @refuse_unless_home()
 
-  reply: List<Text> = ["{@name} spends the rest of the week growing."]
+  reply: List<Text> = [story.resting(@name)]
   reply + @end_week()
 }
 
@@ -343,14 +293,7 @@ fn Game.end_week(edit self) -> List<Text> {
   if @calendar.week == last_week { return @start_walk() }
 
   @calendar.next_week()
-  var news = "You buy {treats_per_week} more treats."
-  for place in Place.all {
-    if place.first_week == @calendar.week {
-      news.add(" {@name} is old enough for {place.label} now.")
-    }
-  }
-
-  var reply: List<Text> = ["", "WEEK {@calendar.week}", news]
+  var reply = story.new_week(@name, @calendar.week)
   if @calendar.is_trainer_due() {
     reply.append(trainer.visit(@name, @mind, @words, @calendar.week))
   }
@@ -374,14 +317,7 @@ fn Game.start_walk(edit self) -> List<Text> {
   proved require @calendar.week == last_week
 
   @phase = :walking(Walk())
-  words = if @words.is_empty() { "none" } else { story.listed(@words) }
-  wait = commands.how_to_wait(@words)
-  opening: List<Text> = [
-    "",
-    "THE WALK",
-    "It's Sunday, and the whole town is in the park. You have no pouch and no treats. At each stage, say one word, or type {wait} to leave it to {@name}. Your words: {words}.",
-  ]
-  opening + notes_on_say(@words)
+  story.walk_opening(@name, @words)
 }
 
 fn Game.walk_on(edit self, signal: Signal) -> List<Text> {
@@ -408,5 +344,5 @@ fn Game.walk_on(edit self, signal: Signal) -> List<Text> {
 fn Game.read_diary(self, week: Week?) -> List<Text> {
   var pages = @diary.pages(@name, week)
   if week is none and @phase is :finished(walk) { pages.append(diary.walk_entry(@name, walk)) }
-  if pages.is_empty() { ["The page is blank."] } else { pages }
+  if pages.is_empty() { [story.blank_page] } else { pages }
 }

@@ -1,7 +1,7 @@
 // The game's rules, played a line at a time. words.tests plays games for the player's words, and
 // visits.tests for the trainer's visits.
 import ./model { Model, strengths_in }
-import ./outing { Event }
+import ./outing { Event, turns_per_outing }
 import ./player { action_in, after, type_in }
 import ./snapshot
 import ./walk { Stage }

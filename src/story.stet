@@ -1,7 +1,12 @@
 // Puts what happens into words. Nothing here changes what happens.
+import ./calendar { Calendar, Week, last_week, treats_per_week }
+import ./commands
 import ./mind { max_surprise }
-import ./outing { Event, Treat }
+import ./outing { Event, Outing, Treat, turns_per_outing }
+import ./walk { Walk }
 import ./world { Action, Place, Scene, Sight }
+
+// --- Outings ---
 
 table arrival(place: Place) -> Str {
   :kitchen => "The fridge hums, and small claws skitter on the tiles."
@@ -104,6 +109,117 @@ pub fn treat(name: Str, treat: Treat) -> Text {
 pub fn fresh_in_mind(actions: [Action]) -> Text {
   if actions.is_empty() { return "Nothing is fresh in its mind." }
   "Fresh in its mind: {actions.map(action => action.doing).join(", and before that ")}."
+}
+
+pub fn treats_moved(has_pouch: Bool) -> Text {
+  if has_pouch {
+    "The treats are in the pouch on your belt: quick to reach, and easy to see."
+  } else {
+    "The treats are in your pocket: out of sight, but sometimes slow to find."
+  }
+}
+
+pub fn home_again(name: Str) -> Text { "{name} falls asleep on your foot." }
+
+// --- The weeks and the walk ---
+
+pub fn resting(name: Str) -> Text { "{name} spends the rest of the week growing." }
+
+pub fn new_week(name: Str, week: Week) -> List<Text> {
+  var news = "You buy {treats_per_week} more treats."
+  for place in Place.all {
+    if place.first_week == week { news.add(" {name} is old enough for {place.label} now.") }
+  }
+
+  ["", "WEEK {week}", news]
+}
+
+pub const blank_page = "The page is blank."
+
+pub fn walk_opening(name: Str, words: [Text]) -> List<Text> {
+  wait = commands.how_to_wait(words)
+  opening: List<Text> = [
+    "",
+    "THE WALK",
+    "It's Sunday, and the whole town is in the park. You have no pouch and no treats. At each stage, say one word, or type {wait} to leave it to {name}. {your_words(words)}",
+  ]
+  opening + notes_on_say(words)
+}
+
+// --- Prompts ---
+
+pub fn name_prompt(default_name: Str) -> List<Text> {
+  ["What's the puppy's name? (Press Enter for {default_name}.)"]
+}
+
+pub fn home_prompt(calendar: Calendar, treats_left: Int) -> List<Text> {
+  outings = calendar.outings_left.with_noun("outing", "outings")
+  places = Place.all.filter(place => calendar.is_open(place)).map(place => place.name)
+  [
+    "",
+    "[Week {calendar.week} of {last_week}, {outings} left, {treats(treats_left)}] Where will you go: {places.join(", ")}?",
+  ]
+}
+
+pub fn outing_prompt(name: Str, outing: Outing, treats_left: Int) -> List<Text> {
+  if outing.is_over() {
+    return ["[{treats(treats_left)}] {name} is worn out. Press Enter to call it a day."]
+  }
+
+  ahead = if outing.coming is some(sight) {
+    "You spot {sight.label} before {name} does."
+  } else {
+    "All is quiet."
+  }
+
+  ["[Turn {outing.turns_taken + 1} of {turns_per_outing}, {treats(treats_left)}] {ahead}"]
+}
+
+pub fn walk_prompt(name: Str, walk: Walk) -> List<Text> {
+  stage = walk.next_stage() else panic("a walk that's over is finished")
+  ["", stage.prompt(name)]
+}
+
+pub fn end_prompt() -> List<Text> {
+  ["", "[The end] You can still type trainer, beliefs, ask or diary, and then quit."]
+}
+
+fn treats(count: Int) -> Text { count.with_noun("treat", "treats") }
+
+// --- The reminder after loading ---
+
+pub fn welcome_back(name: Str, week: Week, words: [Text]) -> List<Text> {
+  greeting: List<Text> = [
+    "{name} is overjoyed to see you. It's week {week} of {last_week}.",
+    your_words(words.map(word => "\"{word}\"")),
+  ]
+  greeting + notes_on_say(words)
+}
+
+pub fn where_treats_are(has_pouch: Bool) -> Text {
+  "The treats are in {if has_pouch { "the pouch on your belt" } else { "your pocket" }}."
+}
+
+pub fn where_you_are(outing: Outing) -> Text {
+  "You're {outing.place.within}, and you have {outing.quirk.label} today."
+}
+
+// --- The player's words ---
+
+pub fn new_word(name: Str, word: Text) -> List<Text> {
+  news: List<Text> = ["(\"{word}\" is a new word to {name}.)"]
+  news + notes_on_say([word])
+}
+
+fn your_words(words: [Text]) -> Text {
+  "Your words: {if words.is_empty() { "none" } else { listed(words) }}."
+}
+
+// A line for each of these words that can't be typed alone.
+fn notes_on_say(words: [Text]) -> List<Text> {
+  words
+    .filter(word => commands.needs_say(word))
+    .map(word => "(\"{word}\" is also a command, so always type it as: say {word})")
 }
 
 // Joins items as in "a, b and c".
