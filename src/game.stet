@@ -66,10 +66,10 @@ pub fn Game.is_under_way(self) -> Bool {
   }
 }
 
-// The answer to a line. A refusal has no prompt.
+// The answer to a line.
 pub data Reply { paragraphs: List<Text>, prompt: List<Text> = [], request: Request? = none }
 
-pub fn Game.play(edit self, line: Str) -> Reply {
+pub fn Game.play(edit self, line: Str) -> Reply fails Refusal {
   // Whatever is typed, a belief changes only with a treat, and only if its cue was just noticed.
   claim every link: Link {
     if @mind.strength(link) != (old @mind).strength(link) {
@@ -80,18 +80,10 @@ pub fn Game.play(edit self, line: Str) -> Reply {
   }
 
   // Asking to save or quit takes no turn, and uses no luck.
-  claim if result.request is not none { identical(self, old self) }
+  claim if succeeds and result.request is not none { identical(self, old self) }
 
-  // Telling the player of a refusal changes nothing either.
-  claim if Game.answer failed _ { identical(self, old self) }
-
-  @answer(line) catch Refusal(refused) { Reply { paragraphs: [refused.message] } }
-}
-
-fn Game.answer(edit self, line: Str) -> Reply {
   // A line that's refused costs nothing.
   claim if fails { identical(self, old self) }
-  claim if succeeds and result.request is not none { identical(self, old self) }
 
   command = if @phase is :naming {
     commands.parse_name(line)

@@ -2,7 +2,7 @@
 // visits.tests for the trainer's visits.
 import ./model { Model, strengths_in }
 import ./outing { Event, turns_per_outing }
-import ./player { action_in, after, type_in }
+import ./player { action_in, after, reply_to, type_in }
 import ./snapshot
 import ./walk { Stage }
 import ./world { Action, Scene }
@@ -330,7 +330,8 @@ test "whatever is typed, a game that's loaded before each line replies as one th
   var steady = Game(seed), contents = snapshot.encode(steady)
   for line in moves.flat_map(move => move.lines("zib")) {
     var loaded = snapshot.decode(contents) else panic("a saved game loads")
-    expect loaded.prompt() == steady.prompt() and loaded.play(line) == steady.play(line)
+    expect loaded.prompt() == steady.prompt()
+    expect reply_to(edit loaded, line) == reply_to(edit steady, line)
     expect snapshot.encode(loaded) == snapshot.encode(steady) and loaded.mind == steady.mind
     contents = snapshot.encode(loaded)
   }
@@ -351,7 +352,8 @@ test "whatever is typed, a word is called new just when it's added to your words
   var game = after([], seed)
   for line in moves.flat_map(((move, word)) => move.lines(word.typed)) {
     known = game.words.size
-    news = game.play(line).paragraphs.filter(paragraph => paragraph.contains("is a new word"))
+    news =
+      reply_to(edit game, line).paragraphs.filter(paragraph => paragraph.contains("is a new word"))
     expect news == game.words[known..].map(word => "(\"{word}\" is a new word to Pip.)")
   }
 }

@@ -10,10 +10,15 @@ pub fn after(lines: [Str], seed: Int = 1) -> Game {
   game
 }
 
+// Plays a line that may be refused, and then gives the reason as the reply.
+pub fn reply_to(edit game: Game, line: Str) -> Reply {
+  game.play(line) catch e { Reply { paragraphs: [e.message] } }
+}
+
 // Plays the lines, and returns the last reply.
 pub fn type_in(edit game: Game, lines: [Str]) -> ignorable Text {
   var reply = Reply { paragraphs: [] }
-  for line in lines { reply = game.play(line) }
+  for line in lines { reply = reply_to(edit game, line) }
   (reply.paragraphs + reply.prompt).join("\n")
 }
 

@@ -43,6 +43,10 @@ pub fn Sitting.play(edit self, line: [u8]) -> List<Text> {
     last SaveFile.write returned _
   }
 
+  // Telling the player of a refusal changes nothing in the game, whatever it was that refused.
+  claim if Sitting.answer failed _ { identical(@game, old @game) }
+
+  // A refusal has no prompt.
   reply = @answer(line) catch Refusal(refused) { Reply { paragraphs: [refused.message] } }
   keeping = @save()
   wants_to_quit = reply.request is some(:quit)
