@@ -1,6 +1,7 @@
 // The game's instructions.
 import shlex
 import ./calendar { outings_per_week, treats_per_week }
+import ./screen { Paragraph }
 
 pub fn opening() -> List<Text> {
   [
@@ -58,14 +59,12 @@ pub fn lines() -> List<Text> {
   ]
 }
 
-// Begins a line that's meant to be copied to a shell, and so mustn't be wrapped.
-pub const load_option = "  --load "
-
-pub fn coming_back(file: Str) -> List<Text> {
+pub fn coming_back(file: Str) -> List<Paragraph> {
   // A name that begins with a dash would be taken for an option.
   argument = shlex.quote(if file.starts_with("-") { "./{file}" } else { file })
-  ["To come back, start the game with:", "{load_option}{argument}"]
+  [:prose("To come back, start the game with:"), :verbatim("  --load {argument}")]
 }
 
-expect coming_back("Pip  One")[1] == "  --load 'Pip  One'"
-expect coming_back("-p")[1] == "  --load ./-p"
+expect coming_back("Pip  One")[1].rows() == ["  --load 'Pip  One'"]
+expect coming_back("-p")[1].rows() == ["  --load ./-p"]
+expect coming_back("a  b/".repeat(20))[1].rows() == ["  --load '{"a  b/".repeat(20)}'"]

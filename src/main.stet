@@ -2,13 +2,10 @@
 import cli
 import io
 import system
-import unicode
-import unicode/wrapping
 import ./game { Game }
 import ./help
+import ./screen { Paragraph, prose }
 import ./sitting { Sitting }
-
-const line_width = 79
 
 // Raise a puppy that learns from exactly what you reward.
 data Options {
@@ -18,20 +15,9 @@ data Options {
 
 Options is cli.Cli { seed as "--seed N", load as "--load FILE" }
 
-// Wraps a paragraph that's too wide, and keeps its indent.
-fn rows(paragraph: Str) -> List<Text> {
-  if unicode.display_width(paragraph) <= line_width { return [paragraph] }
-  if paragraph.starts_with(help.load_option) { return [paragraph] }
-
-  indent = paragraph[..paragraph.size - paragraph.trim_start().size]
-  wrapping
-    .at_spaces(paragraph, F64(line_width - indent.size), word => F64(unicode.display_width(word)))
-    .map(row => "{indent}{row}")
-}
-
-fn show(paragraphs: [Text]) {
+fn show(paragraphs: [Paragraph]) {
   for paragraph in paragraphs {
-    for row in rows(paragraph) { Console.print(row) }
+    for row in paragraph.rows() { Console.print(row) }
   }
 }
 
@@ -45,8 +31,8 @@ fn main() -> u8 {
     Sitting(Game(options.seed else Random.below(Int.max_value())))
   }
 
-  show(if options.load is none { help.opening() } else { sitting.game.reminder() })
-  show(sitting.game.prompt())
+  show(prose(if options.load is none { help.opening() } else { sitting.game.reminder() }))
+  show(prose(sitting.game.prompt()))
 
   var input = io.stdin()
   while not sitting.has_quit {

@@ -36,10 +36,6 @@ fn refusal_of(file: Str, reason: Str) -> CommandResult {
   CommandResult { exit_code: 1, stderr: "puppy: can't load {file}: {reason}\n" }
 }
 
-expect rows("  {"word ".repeat(20)}") == ["  {"word ".repeat(14)}word", "  {"word ".repeat(4)}word"]
-
-expect rows(help.coming_back("a  b/".repeat(20))[1]) == ["  --load '{"a  b/".repeat(20)}'"]
-
 test "each line is answered before the next is read" with scenarios {
   with_tool(() => {
     process = start_command("--seed 1", has_terminal: true)
@@ -92,6 +88,15 @@ test "a game comes back in the middle of an outing, with a reminder" with scenar
     rest = play(`--load "Pip One"`, "treat / home / rest")[reminder.size..]
     expect rest.contains(`"zib" means sit (50).`) and rest.contains("your treat pouch -> sit (75)")
     expect play("--seed 3", "Pip / go kitchen / lure sit zib / treat / home / rest").ends_with(rest)
+  })
+}
+
+test "the line to copy stays whole, however long the file's name is" with scenarios {
+  with_tool(() => {
+    name = "{"long name ".repeat(10)}p"
+    told = play("", "Pip / save {name} / quit")
+    expect told.lines().filter(line => line.size > 79).map(line => copy line)
+      == ["  --load '{name}'", "  --load '{name}'"]
   })
 }
 

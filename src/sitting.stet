@@ -4,6 +4,7 @@ import ./commands { Refusal, Request, refusal }
 import ./game { Game, Reply }
 import ./help
 import ./save_file { SaveFile }
+import ./screen { Paragraph, prose }
 import ./snapshot
 
 pub type Sitting {
@@ -27,7 +28,7 @@ pub fn Sitting.load(name: Str, path: Path) -> Sitting fails Refusal {
 }
 
 // The game is saved before this returns, so the player never sees what a kill could lose.
-pub fn Sitting.play(edit self, line: [u8]) -> List<Text> {
+pub fn Sitting.play(edit self, line: [u8]) -> List<Paragraph> {
   // Whatever the line, a game that has a file is written to it as it now stands, or that's tried.
   claim if @file is not none {
     last snapshot.encode(encoded) returned contents
@@ -58,7 +59,7 @@ pub fn Sitting.play(edit self, line: [u8]) -> List<Text> {
   }
 
   told = if @has_just_warned { @warning(keeping) } else { news(keeping, reply.request) }
-  reply.paragraphs + told + reply.prompt
+  prose(reply.paragraphs) + told + prose(reply.prompt)
 }
 
 fn Sitting.answer(edit self, line: [u8]) -> Reply {
@@ -84,38 +85,38 @@ fn Sitting.save(edit self) -> Keeping {
 }
 
 // A failure is always told of, and anything else only if the player asked.
-fn news(keeping: Keeping, request: Request?) -> List<Text> {
+fn news(keeping: Keeping, request: Request?) -> List<Paragraph> {
   match (keeping, request) {
-    (:failed(name, error), _) => [
+    (:failed(name, error), _) => prose([
       not_saved(name, error),
       "It will try again after each line. To keep it elsewhere, type save FILE.",
-    ]
+    ])
     (:saved(name), some(:save(_))) => saved_in(name)
-    (:no_file, some(:save(_))) => ["This game isn't saved. To start saving, type save FILE."]
+    (:no_file, some(:save(_))) => prose(["This game isn't saved. To start saving, type save FILE."])
     else => []
   }
 }
 
-fn Sitting.warning(self, keeping: Keeping) -> List<Text> {
+fn Sitting.warning(self, keeping: Keeping) -> List<Paragraph> {
   var lines = List<Text>()
   if keeping is :failed(name, error) { lines.push(not_saved(name, error)) }
   lines.push(
     "Your progress with {@game.name} isn't saved. To keep it, type save FILE. To leave without it, type quit again."
   )
-  lines
+  prose(lines)
 }
 
-fn Sitting.farewell(self, keeping: Keeping) -> List<Text> {
-  parting: List<Text> = ["{@game.name} watches the door until you come back."]
+fn Sitting.farewell(self, keeping: Keeping) -> List<Paragraph> {
+  parting = prose(["{@game.name} watches the door until you come back."])
   match keeping {
     :no_file => parting
     :saved(name) => parting + saved_in(name)
-    :failed(name, error) => parting + [not_saved(name, error)]
+    :failed(name, error) => parting + prose([not_saved(name, error)])
   }
 }
 
-fn saved_in(name: Str) -> List<Text> {
-  place: List<Text> = ["The game is saved in \"{name}\", and saves itself there as you play."]
+fn saved_in(name: Str) -> List<Paragraph> {
+  place = prose(["The game is saved in \"{name}\", and saves itself there as you play."])
   place + help.coming_back(name)
 }
 

@@ -3,10 +3,18 @@ import system { FakeDisk }
 
 with Fs, Disk, FileInfo, FileControl = FakeDisk.new()
 
+fn text_of(paragraph: Paragraph) -> Text {
+  :prose(text) | :verbatim(text) = paragraph
+  text
+}
+
 // Plays the lines, and returns the last reply.
 fn Sitting.type_in(edit self, lines: [Str]) -> ignorable Text {
   var reply = ""
-  for line in lines { reply = @play(line).join("\n") }
+  for line in lines {
+    reply = @play(line).map(paragraph => text_of(paragraph)).join("\n")
+  }
+
   reply
 }
 
@@ -93,9 +101,9 @@ test "a save that fails is told of, and tried again after any line at all" {
   expect sitting.type_in(["save"]).starts_with(failure)
 
   line: List<u8> = each(copy "wait".bytes, copy "help".bytes, copy "zbi".bytes, [0xff])
-  expect sitting.play(line).has(failure)
+  expect sitting.play(line).has(:prose(failure))
   io.make_folders("d")
-  expect not sitting.play(line).has(failure) and sitting.is_in("d/p")
+  expect not sitting.play(line).has(:prose(failure)) and sitting.is_in("d/p")
 }
 
 test "an unsaved quit only warns, from the first outing until the walk is over" {
