@@ -31,63 +31,58 @@ pub data Refusal { message: Text }
 
 pub fn refusal(message: Str) -> Refusal { Refusal { message } }
 
+// Where the player is when they type a line. After the walk, they count as out.
+pub type Whereabouts = home | out | walking
+
 // A word in `known_words` can be said by itself, unless it's also a command. A new word needs
 // "say", so that a typing slip doesn't cost a turn. At home no word can be said, so a place's name
 // always means the place. On the walk, a line that could mean two things mustn't cost a stage.
-pub fn parse(
-  line: Str,
-  known_words: [Text],
-  is_home: Bool = false,
-  is_walking: Bool = false,
-) -> Command {
+pub fn parse(line: Str, known_words: [Text], whereabouts: Whereabouts = :out) -> Command {
   claim if succeeds { result is not :name(_) }
 
   // On the walk, one of the player's words alone gives no signal but that word.
-  claim if succeeds and is_walking and split(line) is [alone] {
+  claim if succeeds and whereabouts == :walking and split(line) is [alone] {
     result is not :blank
       and if spelling.find(alone, known_words) is some(word) and result is :signal(signal) {
         signal.word == word
       }
   }
 
+  words = split(line)
+  first = words.first() else return :blank
+  keyword = folded(first)
+  if keyword == "save" { return :request(:save(parse_file_name(line))) }
+
   // A word may have any invisible character, since one that's unsafe is never shown.
   refuse_unprintable(spelling.visible(line))
-  typed = split(line)
-  folded = typed.map(word => unicode.name_key(word))
-  match folded.map(word => word[..]) {
-    [] => :blank
-    ["go", place] | ["go", "to", place] | ["go", "to", "the", place] => parse_destination(place)
-    ["go", ..] => fail refusal("Go where? For example: go kitchen")
-    ["say", _] => :signal(Signal { word: parse_word(typed[1], known_words) })
-    ["say", ..] => fail refusal("Say one word, of your own invention. For example: say zib")
-    ["lure", trick] => :signal(Signal { lure: parse_trick(trick) })
-    ["lure", trick, _] =>
-      :signal(Signal { word: parse_word(typed[2], known_words), lure: parse_trick(trick) })
-    ["lure", ..] => fail refusal("Name a trick, and a word if you like. For example: lure sit zib")
-    ["wait"] if is_walking and spelling.find(typed[0], known_words) is not none =>
+  match (keyword[..], words[1..]) {
+    ("go", destination) => parse_go(destination)
+    ("say", [word]) => :signal(Signal { word: parse_word(word, known_words) })
+    ("say", _) => fail refusal("Say one word, of your own invention. For example: say zib")
+    ("lure", [trick]) => :signal(Signal { lure: parse_trick(folded(trick)) })
+    ("lure", [trick, word]) =>
+      :signal(Signal { word: parse_word(word, known_words), lure: parse_trick(folded(trick)) })
+    ("lure", _) => fail refusal("Name a trick, and a word if you like. For example: lure sit zib")
+    ("wait", []) if whereabouts == :walking and spelling.find(first, known_words) is not none =>
       fail refusal("Type say wait to say your word, or wait quietly to say nothing.")
-    ["wait"] | ["wait", "quietly"] => :signal(Signal {})
-    ["treat"] | ["t"] => :treat
-    ["pouch"] => :pouch
-    ["pocket"] => :pocket
-    ["home"] => :home
-    ["rest"] => :rest
-    ["diary"] => :diary(none)
-    ["diary", week] => :diary(parse_week(week))
-    ["trainer"] => :trainer
-    ["beliefs"] => :beliefs
-    ["beliefs", "all"] => :all_beliefs
-    ["ask", ..] => :ask(parse_scene(typed[1..], known_words))
-    ["help"] | ["?"] => :help
-    ["save"] => :request(:save(none))
-    ["save", ..] => {
-      refuse_unprintable(line)
-      :request(:save(after_first_word(line)))
-    }
-    ["quit"] => :request(:quit)
-    [word] if is_home and Place.from_name(word) is some(place) => :go(place)
-    [_] if spelling.find(typed[0], known_words) is some(word) => :signal(Signal { word })
-    [word] if Place.from_name(word) is some(place) => :go(place)
+    ("wait", []) => :signal(Signal {})
+    ("wait", [how]) if folded(how) == "quietly" => :signal(Signal {})
+    ("treat" | "t", []) => :treat
+    ("pouch", []) => :pouch
+    ("pocket", []) => :pocket
+    ("home", []) => :home
+    ("rest", []) => :rest
+    ("diary", []) => :diary(none)
+    ("diary", [week]) => :diary(parse_week(folded(week)))
+    ("trainer", []) => :trainer
+    ("beliefs", []) => :beliefs
+    ("beliefs", [which]) if folded(which) == "all" => :all_beliefs
+    ("ask", question) => :ask(parse_scene(question, known_words))
+    ("help" | "?", []) => :help
+    ("quit", []) => :request(:quit)
+    (_, []) if whereabouts == :home and Place.from_name(keyword) is some(place) => :go(place)
+    (_, []) if spelling.find(first, known_words) is some(word) => :signal(Signal { word })
+    (_, []) if Place.from_name(keyword) is some(place) => :go(place)
     else =>
       fail refusal("That isn't a command. Type help for the list, or say WORD for a new word.")
   }
@@ -95,7 +90,7 @@ pub fn parse(
 
 // What to type on the walk to say nothing.
 pub fn how_to_wait(known_words: [Text]) -> Str {
-  _ = parse("wait", known_words, is_walking: true) catch _ { return "wait quietly" }
+  _ = parse("wait", known_words, :walking) catch _ { return "wait quietly" }
   "wait"
 }
 
@@ -110,8 +105,8 @@ pub fn needs_say(word: Text) -> Bool {
 pub fn parse_name(line: Str) -> Command {
   refuse_unprintable(line)
   name = split(line).join(" ")
-  if unicode.name_key(name) == "quit" { return :request(:quit) }
-  if unicode.name_key(name) == "help" { return :help }
+  if folded(name) == "quit" { return :request(:quit) }
+  if folded(name) == "help" { return :help }
   :name(if name.is_empty() { none } else { name })
 }
 
@@ -122,10 +117,16 @@ fn split(line: Str) -> List<Text> {
     .map(word => copy word)
 }
 
-// The rest of the line as it was typed, with its capitals and inner spaces.
-fn after_first_word(line: Str) -> Text {
+// The game's own words may be typed in any case.
+fn folded(word: Str) -> Text { unicode.name_key(word) }
+
+// The rest of a `save` line, with its capitals and inner spaces. It's shown just as it was typed,
+// so unlike a word it can't have an invisible character that's unsafe, such as a direction mark.
+fn parse_file_name(line: Str) -> Text? {
+  refuse_unprintable(line)
   trimmed = unicode.trim(line)
-  unicode.trim(trimmed[unicode.split_where(trimmed, c => c.is_space())[0].size..])
+  name = unicode.trim(trimmed[unicode.split_where(trimmed, c => c.is_space())[0].size..])
+  if name.is_empty() { none } else { name }
 }
 
 fn refuse_unprintable(line: Str) {
@@ -147,6 +148,14 @@ fn parse_word(typed: Str, known_words: [Text]) -> Text {
 fn parse_trick(name: Str) -> Action {
   if Action.from_name(name) is some(action) and action.is_trick() { return action }
   fail refusal("You can lure four tricks: sit, down, come and heel.")
+}
+
+fn parse_go(words: [Text]) -> Command {
+  keywords = words.map(word => folded(word))
+  match keywords.map(keyword => keyword[..]) {
+    [place] | ["to", place] | ["to", "the", place] => parse_destination(place)
+    else => fail refusal("Go where? For example: go kitchen")
+  }
 }
 
 fn parse_destination(name: Str) -> Command {

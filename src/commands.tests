@@ -14,6 +14,7 @@ expect command("lure down") == :signal(Signal { lure: :down })
 expect command("lure down plop") == :signal(Signal { word: "plop", lure: :down })
 
 expect command("Save ") == :request(:save(none)) and needs_say("save")
+expect command("Wait QUIETLY") == command("wait") and command("LURE Down") == command("lure down")
 expect command("say save") == :signal(Signal { word: "save" })
 
 test "a file's name is the rest of the line, as it was typed" {
@@ -149,8 +150,8 @@ expect needs_say("ho\u{ad}me") and not needs_say("(home)") and not needs_say("\u
 
 test "on the walk, wait is refused if it spells your word, however that's shown" {
   word = each("wait", "wait\u{200b}", "¡wait")
-  expect parse("wait", [word], is_walking: true) fails Refusal { .. }
-  expect parse(each("say wait", "wait!"), [word], is_walking: true) == :signal(Signal { word })
+  expect parse("wait", [word], :walking) fails Refusal { .. }
+  expect parse(each("say wait", "wait!"), [word], :walking) == :signal(Signal { word })
 }
 
 // A few pieces, so that generated spellings often differ only slightly.

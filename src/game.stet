@@ -85,10 +85,11 @@ pub fn Game.play(edit self, line: Str) -> Reply fails Refusal {
   // A line that's refused costs nothing.
   claim if fails { identical(self, old self) }
 
-  command = if @phase is :naming {
-    commands.parse_name(line)
-  } else {
-    commands.parse(line, @words, is_home: @phase is :home, is_walking: @phase is :walking(_))
+  command = match @phase {
+    :naming => commands.parse_name(line)
+    :home => commands.parse(line, @words, :home)
+    :out(_) | :finished(_) => commands.parse(line, @words, :out)
+    :walking(_) => commands.parse(line, @words, :walking)
   }
 
   paragraphs = @obey(command)
