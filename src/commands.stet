@@ -180,10 +180,7 @@ fn parse_scene(words: [Text], known_words: [Text]) -> Scene {
   while at < words.size {
     typed = words[at]
     at += 1
-
-    // A word from an earlier game, such as "(dog)", still isn't the name of a thing.
-    earlier = spelling.earlier_key(typed)
-    name = if known_words.has(earlier) { earlier } else { spelling.key(typed) }
+    name = spelling.key_as_name(typed, known_words)
     if name == "say" and at < words.size {
       set_once(edit scene.word, parse_word(words[at], known_words), "word")
       at += 1

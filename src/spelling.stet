@@ -4,17 +4,41 @@ import unicode
 
 // Returns the word in `known_words` that this is a spelling of.
 //
-// A game that was saved under the earlier rule may have several words that now differ too little,
-// such as "¡ven" and "ven", or one that's only punctuation. So the closer matches come first.
+// In a new game at most one word fits. But a game that was saved under the earlier rule may have
+// several that now differ too little, such as "¡ven" and "ven", so the matches are tried in order.
 pub fn find(typed: Str, known_words: [Text]) -> Text? {
-  if known_words.has(typed) { return typed }
-  for close in [earlier_key(typed), earlier_key(shown(typed))] {
-    if known_words.has(close) { return close }
-  }
+  shown_as(typed, known_words)
+    else meant_earlier(typed, known_words)
+    else unpunctuated(typed, known_words)
+    else first_alike(typed, known_words)
+}
 
+// The word that's shown just like this. It comes first so that any word can be typed back.
+fn shown_as(typed: Str, known_words: [Text]) -> Text? {
+  if known_words.has(typed) { typed } else { none }
+}
+
+// The word that this spelling said under the earlier rule, so "¡VEN" still says "¡ven".
+fn meant_earlier(typed: Str, known_words: [Text]) -> Text? {
+  shown_as(earlier_key(typed), known_words)
+}
+
+// The word that has no punctuation at its ends, so "(ven)" says "ven" and not "¡ven".
+fn unpunctuated(typed: Str, known_words: [Text]) -> Text? {
+  meant_earlier(shown(typed), known_words)
+}
+
+// Today's rule, by which "FUSS" says "fuß". Of several words, it's the first that was said.
+fn first_alike(typed: Str, known_words: [Text]) -> Text? {
   wanted = key(typed)
   if wanted.is_empty() { return none }
   known_words.first_where(word => key(word) == wanted)
+}
+
+// The key to compare with the game's own names, such as "dog", in a question for the trainer. An
+// earlier game's word, such as "(dog)", keeps its punctuation, so it still isn't such a name.
+pub fn key_as_name(typed: Str, known_words: [Text]) -> Text {
+  meant_earlier(typed, known_words) else key(typed)
 }
 
 // Spellings have the same key if they differ only in case, in punctuation at their ends or in
@@ -25,7 +49,7 @@ pub fn key(typed: Str) -> Text {
 
 // How words were told apart, and stored, before all punctuation and invisible characters were
 // ignored. Saved games depend on it, so it mustn't change.
-pub fn earlier_key(typed: Str) -> Text {
+fn earlier_key(typed: Str) -> Text {
   unicode.trim_where(unicode.name_key(typed), c => is_quote(c) or c is '!' | '?' | '.' | ',' | '…')
 }
 
