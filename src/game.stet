@@ -129,7 +129,7 @@ fn Game.obey(edit self, command: Command) -> List<Text> {
     :rest => @rest()
     :diary(week) => @read_diary(week)
     :trainer => @consult(() => trainer.report(@name, @mind, @words))
-    :beliefs => @consult(() => trainer.clear_beliefs(@name, @mind))
+    :beliefs => @consult(() => trainer.beliefs_except_faint(@name, @mind))
     :all_beliefs => @consult(() => trainer.all_beliefs(@name, @mind))
     :ask(scene) => @consult(() => trainer.predict(@name, @mind, scene))
     :help => help.lines()

@@ -34,13 +34,13 @@ pub fn report(name: Str, mind: Mind, words: [Text]) -> List<Text> {
   if words.is_empty() { lines.push("  You haven't said a word to {name} yet.") }
   for word in words { lines.append(about_word(name, mind, beliefs, word)) }
 
-  clear = without_faint(beliefs)
-  (tricks, habits) = side_effects(clear)
+  named = without_faint(beliefs)
+  (tricks, habits) = side_effects(named)
   lines.append(section("Cues that you may not have meant to give", tricks))
   lines.append(section("Bad habits that you've paid for", habits))
-  lines.append(section("Strongest temptations", clear.filter(belief => is_temptation(belief))))
+  lines.append(section("Strongest temptations", named.filter(belief => is_temptation(belief))))
 
-  lures = clear.filter(belief => is_following_lure(belief)).map(belief => meaning(belief))
+  lures = named.filter(belief => is_following_lure(belief)).map(belief => meaning(belief))
   if not lures.is_empty() {
     lines.extend(["Following your lure", "  {lures.join(", ")}"])
   }
@@ -119,12 +119,13 @@ fn about_word(name: Str, mind: Mind, beliefs: [Belief], word: Str) -> List<Text>
   action = strongest.link.action
   in_park = insight.forecast(mind, Scene { place: :park, word }.cues(), action)
   tempted = insight.forecast(mind, Scene { place: :park, word, sight: :squirrel }.cues(), action)
-  var lines: List<Text> = ["  \"{word}\" means {meanings(anywhere)}."], odds = List<Text>()
+  var lines: List<Text> = ["  \"{word}\" means {meanings(general)}."], odds = List<Text>()
   if local.first() is some(tied) and tied.link.cue is :word_in(_, place) {
-    at_home = insight.forecast(mind, Scene { place, word }.cues(), action)
-    odds.push("{chance(at_home)} {place.within}")
+    in_place = insight.forecast(mind, Scene { place, word }.cues(), action)
+    odds.push("{chance(in_place)} {place.within}")
     lines.push("    Said {place.within}, it also means {meaning(tied)}.")
-    if insight.pays_in(mind, word, place, action) and is_clearly_tied(mind, word, place, action) {
+    if insight.pays_in(mind, word, place, action)
+        and is_more_than_faintly_tied(mind, word, place, action) {
       lines.push("    {name} thinks that {action.doing} is something that pays {place.within}.")
     }
   }
@@ -136,19 +137,20 @@ fn about_word(name: Str, mind: Mind, beliefs: [Belief], word: Str) -> List<Text>
 
 // Without such a tie, saying that the action pays there would only put a faint belief in other
 // words.
-fn is_clearly_tied(mind: Mind, word: Str, place: Place, action: Action) -> Bool {
+fn is_more_than_faintly_tied(mind: Mind, word: Str, place: Place, action: Action) -> Bool {
   ties = [Link { cue: :place(place), action }, Link { cue: :word_in(word, place), action }]
   ties.any(link => not Belief { link, strength: mind.strength(link) }.is_faint())
 }
 
-fn meanings(beliefs: [Belief]) -> Text {
-  if beliefs.is_empty() { return "nothing by itself" }
-  clear = without_faint(beliefs)
-  if clear.is_empty() { return "very little by itself" }
+// Lists a word's meanings anywhere, once the faint ones have been left out. If none is left, there
+// were faint ones: a treat that ties a word to an action in a place ties it anywhere too, and one
+// that wears a meaning down gives the word another.
+fn meanings(named: [Belief]) -> Text {
+  if named.is_empty() { return "very little by itself" }
 
-  var parts = clear.first_items(2).map(belief => meaning(belief))
-  if clear.size > 2 {
-    parts.push((clear.size - 2).with_noun("other thing", "other things"))
+  var parts = named.first_items(2).map(belief => meaning(belief))
+  if named.size > 2 {
+    parts.push((named.size - 2).with_noun("other thing", "other things"))
   }
 
   listed(parts)
@@ -169,7 +171,7 @@ pub fn all_beliefs(name: Str, mind: Mind) -> List<Text> {
 }
 
 // Lists the beliefs that aren't faint, and counts those that are.
-pub fn clear_beliefs(name: Str, mind: Mind) -> List<Text> {
+pub fn beliefs_except_faint(name: Str, mind: Mind) -> List<Text> {
   claim before meaning(belief) { belief.strength >= 25 }
 
   beliefs = insight.beliefs(mind)

@@ -55,7 +55,7 @@ test "the full list has a line for every link that has any strength" {
 }
 
 test "the short list ends by counting a lone faint belief" {
-  lines = clear_beliefs("Pip", pupil())
+  lines = beliefs_except_faint("Pip", pupil())
   expect lines[0] == "Everything that Pip believes, inborn or learned, unless it's faint"
   expect lines.last() == "1 faint belief is left out. Type beliefs all to see the whole list."
 }
@@ -233,21 +233,24 @@ fn expect_word(lessons: [Lesson], said: Word) {
     return
   }
 
-  (home, tied, _) = ties.first_where(((place, action, strength)) => {
+  (tied_place, tied, _) = ties.first_where(((place, action, strength)) => {
     ties.all(other => other.2 <= strength)
       and lines[1] == "    Said {place.within}, it also means {action.verb} ({strength})."
   }) else panic("she doesn't give the strongest tie to a place: {lines[1]}")
 
   meant = general else tied
-  at_home = Scene { place: home, word }
+  in_place = Scene { place: tied_place, word }
   in_park = Scene { place: :park, word }
-  is_local = model.urge(at_home, meant) > model.urge(in_park, meant)
-    and model.percent(at_home, meant) >= max(50, 2 * model.percent(in_park, meant))
-    and max(model.strength(:place(home), meant), model.strength(:word_in(word, home), meant)) >= 25
+  is_local = model.urge(in_place, meant) > model.urge(in_park, meant)
+    and model.percent(in_place, meant) >= max(50, 2 * model.percent(in_park, meant))
+    and max(
+      model.strength(:place(tied_place), meant),
+      model.strength(:word_in(word, tied_place), meant),
+    ) >= 25
   expect is_local
-    == (lines[2] == "    Pip thinks that {meant.doing} is something that pays {home.within}.")
+    == (lines[2] == "    Pip thinks that {meant.doing} is something that pays {tied_place.within}.")
   expect lines[if is_local { 3 } else { 2 }]
-    == "    Odds that it will {meant.verb}: {odds(model, at_home, meant)} {home.within}, {park_odds(model, word, meant)}."
+    == "    Odds that it will {meant.verb}: {odds(model, in_place, meant)} {tied_place.within}, {park_odds(model, word, meant)}."
 }
 
 test "what she says of a word is what the plain model believes" (lessons: Lessons, said: Word) {
@@ -327,7 +330,7 @@ test "her short list is her full one without the plain model's faint beliefs" (l
     if model.is_faint(link.0, link.1) { line_for(model, link.0, link.1) } else { none }
   })
 
-  (short, full) = (clear_beliefs("Pip", mind), all_beliefs("Pip", mind))
+  (short, full) = (beliefs_except_faint("Pip", mind), all_beliefs("Pip", mind))
   if faint.is_empty() {
     expect short == full
     return

@@ -25,7 +25,7 @@ test "the trainer speaks of this puppy, and of every word that was said to it" {
   expect type_in(edit game, ["rest"]).contains(report)
   expect type_in(edit game, ["trainer"]).starts_with(report)
   expect type_in(edit game, ["beliefs"])
-    .starts_with(trainer.clear_beliefs("Pip", mind_of(game)).join("\n"))
+    .starts_with(trainer.beliefs_except_faint("Pip", mind_of(game)).join("\n"))
   expect type_in(edit game, ["beliefs all"])
     .starts_with(trainer.all_beliefs("Pip", mind_of(game)).join("\n"))
   expect type_in(edit game, ["ask zib kitchen"]).starts_with(
@@ -97,12 +97,12 @@ test "each visit has its own piece of advice" {
 
 test "beliefs counts the faint ones, and beliefs all lists them" {
   var game = after(["go kitchen", "say zib", "lure sit zib", "treat", "home", "rest"])
-  (clear, all) = (game.play("beliefs").paragraphs[1..], game.play("beliefs all").paragraphs[1..])
-  expect clear[23..] == [
+  (named, all) = (game.play("beliefs").paragraphs[1..], game.play("beliefs all").paragraphs[1..])
+  expect named[23..] == [
     "  having you around -> sit (25)",
     "3 faint beliefs are left out. Type beliefs all to see the whole list.",
   ]
-  expect all[..24] == clear[..24]
+  expect all[..24] == named[..24]
   expect all.size == 27 and all.last() == "  having you around -> sniff (10)"
 }
 
