@@ -9,6 +9,15 @@ pub const turns_per_outing = 8
 // By this week, a puppy hears every word however distracted it is.
 const attentive_week = 12
 
+// A distracted puppy misses one word in this many for each week that's left until then.
+const missed_word_one_in = 50
+
+// It overlooks the day's belonging one time in this many.
+const missed_quirk_one_in = 3
+
+// One treat in this many from the pocket comes late.
+const late_treat_one_in = 4
+
 // One thing that the puppy did. `scene` is what there was to notice, and `noticed` what it did
 // notice.
 pub data Event { scene: Scene, noticed: Scene, action: Action, was_treated: Bool = false }
@@ -136,7 +145,7 @@ pub fn Outing.treat(edit self, has_pouch: Bool, edit mind: Mind, edit rng: Rng) 
   claim @turns_taken == old @turns_taken and @coming == old @coming
 
   var meanwhile: Event? = none
-  if not has_pouch and rng.below(4) == 0 {
+  if not has_pouch and rng.below(late_treat_one_in) == 0 {
     event = respond(@backdrop(has_pouch), @week, edit mind, edit rng)
     @events.push(event)
     meanwhile = event
@@ -218,8 +227,8 @@ fn notice(scene: Scene, week: Int, edit rng: Rng) -> Scene {
   claim is_part_of(result, scene)
   claim if week >= 12 { result.word == scene.word }
 
-  is_distracted = scene.sight is not none and rng.below(50) < attentive_week - week
-  sees_quirk = rng.below(3) > 0
+  is_distracted = scene.sight is not none and rng.below(missed_word_one_in) < attentive_week - week
+  sees_quirk = rng.below(missed_quirk_one_in) > 0
   Scene {
     ..scene,
     word: if is_distracted { none } else { scene.word },
