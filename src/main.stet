@@ -15,8 +15,8 @@ data Options {
 
 Options is cli.Cli { seed as "--seed N", load as "--load FILE" }
 
-fn show(paragraphs: [Paragraph]) {
-  for paragraph in paragraphs {
+fn show(take paragraphs: List<Paragraph>) {
+  for paragraph in take paragraphs {
     for row in paragraph.rows() { Console.print(row) }
   }
 }

@@ -8,17 +8,22 @@ pub type Paragraph =
   | prose(Text)     // wrapped if it's too wide
   | verbatim(Text)  // kept on one row, such as a line that's meant to be copied to a shell
 
-pub fn prose(texts: [Text]) -> List<Paragraph> { texts.map(text => Paragraph.prose(text)) }
+pub fn prose(take texts: List<Text>) -> List<Paragraph> {
+  var paragraphs = List<Paragraph>()
+  paragraphs.reserve(texts.size)
+  for text in take texts { paragraphs.push(:prose(text)) }
+  paragraphs
+}
 
-pub fn Paragraph.rows(self) -> List<Text> {
-  match self {
+pub fn Paragraph.rows(take self) -> List<Text> {
+  match take self {
     :prose(text) => wrapped(text)
     :verbatim(text) => [text]
   }
 }
 
 // Each row keeps the paragraph's indent.
-fn wrapped(text: Str) -> List<Text> {
+fn wrapped(take text: Text) -> List<Text> {
   if unicode.display_width(text) <= line_width { return [text] }
 
   indent = text[..text.size - text.trim_start().size]
